@@ -1,0 +1,13 @@
+# Notes
+
+## Open questions about the spec
+- **Which item is "earlier"?** It's taken to be the one that comes first in the caller's list, and not the one with the lower position. A caller who wants the other meaning can compare positions when importance ties.
+- **Which survivor stands for an item that two are close to?** The nearer one, even if it's less important than the hidden item. At the same distance it's the more important survivor, and then the earlier one.
+- **Must the spacings come widest first?** No. They're sorted, so level 0 is always the widest, wherever it stood in the caller's list.
+
+## Rules that must always hold
+1. Markers never crowd each other: at every level, survivors are at least that level's spacing apart.
+2. Nothing gets lost: at every level, an item is either visible or listed once under one survivor, which is closer to it than the spacing.
+3. Zooming in never takes a marker away: an item is visible from the level where it first appears, at all finer ones, and at no wider one.
+4. Nothing is hidden without cause: an item only gives way to a survivor that's too close, and that was visible at a wider level or is more important.
+5. Equal importance favors the earlier item.
