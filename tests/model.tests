@@ -1,0 +1,97 @@
+// Compares the package with a slow, plain reading of the spec, which shares no code with it.
+
+import random
+import thinning { thin }
+
+data Marker { at: Int, weight: Int }
+
+fn gap(a: Marker, b: Marker) -> i128 {
+  difference = i128(a.at) - i128(b.at)
+  max(difference, -difference)
+}
+
+fn plain_first_levels(markers: [Marker], widest_first: [Int]) -> List<Size?> {
+  indexes = List.filled_by(markers.size, item => Size(item))
+  most_important_first = indexes.sorted_by(item => (~markers[item].weight, item))
+  var first_levels: List<Size?> = List.filled(markers.size, none), kept = List<Marker>()
+  for level, spacing in widest_first {
+    for item in most_important_first {
+      if first_levels[item] is none and kept.all(other => gap(markers[item], other) >= spacing) {
+        first_levels[item] = level
+        kept.push(markers[item])
+      }
+    }
+  }
+
+  first_levels
+}
+
+fn plain_representative(markers: [Marker], survivors: [Size], item: Size) -> Size {
+  if survivors.has(item) { return item }
+  survivors.min_by(other => (gap(markers[item], markers[other]), ~markers[other].weight, other))
+    else panic("a hidden item needs a survivor")
+}
+
+fn expect_agreement(markers: [Marker], spacings: [Int]) {
+  result = thin(markers, marker => marker.at, (a, b) => a.weight > b.weight, spacings)
+  widest_first = spacings.sorted().reversed()
+  first_levels = plain_first_levels(markers, widest_first)
+  expect result.first_levels == first_levels
+  expect result.levels.map(level => level.spacing) == widest_first
+
+  along_line = List.filled_by(markers.size, item => Size(item)).sorted_by(item => markers[item].at)
+  for index, level in result.levels {
+    survivors = along_line.filter(item => first_levels[item] is some(first) and first <= index)
+    expect level.survivors == survivors
+
+    owners = List.filled_by(markers.size, item => plain_representative(markers, survivors, item))
+    for item, owner in owners {
+      hidden = along_line.filter(other => other != item and owners[other] == item)
+      expect level.representative(item) == owner
+      expect level.is_visible(item) == survivors.has(item)
+      expect level.hidden_by(item) == hidden
+      expect level.hidden_count(item) == hidden.size
+    }
+  }
+}
+
+test "it agrees with the model for any numbers" (
+  markers: List<Marker>,
+  first: u64,
+  more: List<u64>,
+) {
+  expect_agreement(markers, ([first] + more).map(bits => Int(bits >> 1)))
+}
+
+test "it agrees with the model for every small arrangement of four markers" {
+  for code in 0..10 * 10 * 10 * 10 {
+    digits = [code % 10, code / 10 % 10, code / 100 % 10, code / 1000]
+    expect_agreement(digits.map(digit => Marker { at: digit / 2, weight: digit % 2 }), [3, 2, 1])
+  }
+}
+
+test "it agrees with the model on crowded lines with many ties" {
+  var rng = random.new(each(0..100))
+  markers = List.filled_by(rng.below(80), _ => {
+    Marker { at: rng.between(-60, 60), weight: rng.below(5) }
+  })
+
+  expect_agreement(markers, List.filled_by(rng.between(1, 5), _ => rng.below(30)))
+}
+
+test "a comparison that contradicts itself still leaves every item spaced or represented" {
+  var rng = random.new(each(0..20))
+  positions = List.filled_by(60, _ => rng.below(200))
+
+  // As in rock, paper, scissors, each kind beats the next.
+  result = thin(positions, at => at, (a, b) => (a + 1) % 3 == b % 3, [25, 6])
+  for level in result.levels {
+    shown = level.survivors.map(item => positions[item])
+    for i in 1..shown.size { expect shown[i] - shown[i - 1] >= level.spacing }
+    for item, at in positions {
+      expect (at - positions[level.representative(item)]).abs() < level.spacing
+    }
+
+    expect level.survivors.sum(item => 1 + level.hidden_by(item).size) == positions.size
+  }
+}
