@@ -3,6 +3,7 @@
 
 import ./level { Level, group_around }
 import ./line { Line }
+import ./ranking { has_each_item_once }
 import ./selection { add_survivors }
 
 pub type Thinning {
@@ -15,6 +16,8 @@ pub type Thinning {
 // Takes each item's position, all the items from the most important down, and the spacings from the
 // widest down.
 pub fn build_levels(positions: [Int], order: [Size], spacings: [Int]) -> Thinning {
+  proved require order.size == positions.size and has_each_item_once(order)
+
   line = Frozen.of(Line.new(positions, order))
   queue = order.map(item => line.slots[item])
   var visible = List.filled(positions.size, false)

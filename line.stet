@@ -3,7 +3,7 @@
 // An "item" is an index into the caller's list, and a "slot" is an index into this layout. Items
 // that are close together have neighboring slots, so the rest of the package mostly works in slots.
 
-import ./ranking { places_in }
+import ./ranking { all_items, has_each_item_once, places_in }
 
 // Rank 0 is the most important, and no two items have the same rank.
 pub data Point { item: Size, position: Int, rank: Size }
@@ -14,11 +14,19 @@ pub type Line {
   // The slot of each item.
   pub readonly slots: List<Size>,
 }
+  claim @slots.size == @points.size and is_ascending(@points)
+  claim every slot, point in @points { point.item < @slots.size and @slots[point.item] == slot }
+  claim every item, slot in @slots { slot < @points.size and @points[slot].item == item }
 
 // Takes each item's position, and all the items from the most important down.
 pub fn Line.new(positions: [Int], order: [Size]) -> Line {
+  proved require order.size == positions.size and has_each_item_once(order)
+  claim result.points.size == positions.size
+  claim every point in result.points { point.position == positions[point.item] }
+  claim every point in result.points { point.rank < order.size and order[point.rank] == point.item }
+
   ranks = places_in(order)
-  var items = List.filled_by(positions.size, item => Size(item))
+  var items = all_items(positions.size)
   items.sort_by_int(item => positions[item])
   Line {
     points: items.map(item => Point { item, position: positions[item], rank: ranks[item] }),
@@ -28,5 +36,15 @@ pub fn Line.new(positions: [Int], order: [Size]) -> Line {
 
 // The result is an i128 because the two ends of Int's range are further apart than an Int can say.
 pub fn Point.distance_to(self, other: Point) -> i128 {
+  claim result == distance(@position, other.position)
+
   i128(max(@position, other.position)) - i128(min(@position, other.position))
+}
+
+pub spec fn distance(a: Int, b: Int) -> Int { max(a - b, b - a) }
+
+pub spec fn is_ascending(points: [Point]) -> Bool {
+  every right in 0..points.size {
+    every left in 0..right { points[left].position <= points[right].position }
+  }
 }
