@@ -4,7 +4,7 @@
 import ./level { Level, group_around }
 import ./line { Line }
 import ./ranking { has_each_item_once }
-import ./selection { add_survivors }
+import ./selection { add_survivors, is_spaced }
 
 pub type Thinning {
   // One level for each spacing, with the widest first.
@@ -17,12 +17,18 @@ pub type Thinning {
 // widest down.
 pub fn build_levels(positions: [Int], order: [Size], spacings: [Int]) -> Thinning {
   proved require order.size == positions.size and has_each_item_once(order)
+  proved require spacings.sorted((a, b) => a > b)
 
   line = Frozen.of(Line.new(positions, order))
   queue = order.map(item => line.slots[item])
   var visible = List.filled(positions.size, false)
   var levels = List<Level>(), first_levels: List<Size?> = List.filled(positions.size, none)
   for index, spacing in spacings {
+    invariant visible.size == positions.size
+    invariant every later in index..spacings.size {
+      is_spaced(line.points, visible, spacings[later])
+    }
+
     add_survivors(line.points, queue, spacing, edit visible)
     level = group_around(line, spacing, visible)
     for item in level.survivors {
