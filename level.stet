@@ -1,6 +1,7 @@
 // One zoom level: which items are visible, and which hidden items each of them stands for.
 
-import ./line { Line, Point }
+import ./line { Line, Point, distance, is_ascending }
+import ./selection { are_close, is_spaced }
 
 // A survivor and the items that it represents make a group. Each group is a run of neighboring
 // slots, so a level takes memory for its survivors alone, and all the levels share one line.
@@ -13,12 +14,77 @@ pub type Level {
   starts: List<Size>,
   line: Frozen<Line>,
 }
+  claim @starts.size == @survivors.size and (@line.points.size == 0 or @starts.first() == 0)
+  claim every survivor in @survivors { survivor < @line.slots.size }
+  claim every right in 0..@survivors.size {
+    every left in 0..right {
+      @line.slots[@survivors[left]] < @starts[right]
+        and @position(@survivors[right]) - @position(@survivors[left]) >= @spacing
+    }
+  }
+  claim every group, survivor in @survivors { @starts[group] <= @line.slots[survivor] }
+  claim every group in 1..@survivors.size {
+    is_boundary(
+      @line.points,
+      @line.slots[@survivors[group - 1]],
+      @starts[group],
+      @line.slots[@survivors[group]],
+    )
+  }
+  claim every item in 0..@line.slots.size {
+    any survivor in @survivors {
+      survivor == item or distance(@position(item), @position(survivor)) < @spacing
+    }
+  }
 
 // Builds the level that shows the visible slots, and gives each other slot to the nearest of them.
 pub fn group_around(take line: Frozen<Line>, spacing: Int, visible: [Bool]) -> Level {
+  proved require visible.size == line.points.size and is_spaced(line.points, visible, spacing)
+  proved require every slot in 0..visible.size {
+    visible[slot] or any other in 0..visible.size {
+      visible[other] and are_close(line.points, slot, other, spacing)
+    }
+  }
+
+  claim result.spacing == spacing and result.is_on(old line)
+  claim every item, slot in old line.slots { result.survivors.has(item) == visible[slot] }
+
   var survivors = List<Size>(), starts = List<Size>()
   var previous: Size? = none
   for slot, point in line.points {
+    invariant starts.size == survivors.size
+    invariant if previous is some(last) {
+      survivors.size > 0
+        and starts[0] == 0
+        and last < slot
+        and line.points[last].item == survivors[survivors.size - 1]
+    } else {
+      survivors.size == 0
+    }
+
+    invariant every group, survivor in survivors {
+      survivor < line.slots.size
+        and starts[group] <= line.slots[survivor] < slot
+        and visible[line.slots[survivor]]
+    }
+
+    invariant every done in 0..slot {
+      if visible[done] { survivors.has(line.points[done].item) }
+    }
+
+    invariant every right in 0..survivors.size {
+      every left in 0..right { line.slots[survivors[left]] < starts[right] }
+    }
+
+    invariant every group in 1..survivors.size {
+      is_boundary(
+        line.points,
+        line.slots[survivors[group - 1]],
+        starts[group],
+        line.slots[survivors[group]],
+      )
+    }
+
     if not visible[slot] { continue }
     survivors.push(point.item)
     starts.push(if previous is some(left) { boundary(line.points, left, slot) } else { 0 })
@@ -31,6 +97,9 @@ pub fn group_around(take line: Frozen<Line>, spacing: Int, visible: [Bool]) -> L
 // Divides the slots between two neighboring survivors, and returns the first that the right one
 // gets.
 fn boundary(points: [Point], left: Size, right: Size) -> Size {
+  proved require is_ascending(points) and left < right < points.size
+  claim left < result <= right and is_boundary(points, left, result, right)
+
   for slot in left + 1..right {
     if prefers(points[slot], points[right], over: points[left]) { return slot }
   }
@@ -40,20 +109,29 @@ fn boundary(points: [Point], left: Size, right: Size) -> Size {
 
 // A hidden item goes to the nearer survivor, or at the same distance to the more important one.
 fn prefers(hidden: Point, survivor: Point, over: Point) -> Bool {
-  distance = hidden.distance_to(survivor)
-  other_distance = hidden.distance_to(over)
-  distance < other_distance or (distance == other_distance and survivor.rank < over.rank)
+  claim result == suits_better(hidden, survivor, over)
+
+  gap = hidden.distance_to(survivor)
+  other_gap = hidden.distance_to(over)
+  gap < other_gap or (gap == other_gap and survivor.rank < over.rank)
 }
 
 // Returns the survivor that stands for an item. A visible item stands for itself.
 pub fn Level.representative(self, item: Size) -> Size {
   require item < @line.slots.size
+  claim @survivors.has(result)
+  claim (result == item) == @survivors.has(item)
+  claim result == item or distance(@position(item), @position(result)) < @spacing
+  claim result == item or every other in @survivors {
+    not suits_better(@point(item), @point(other), @point(result))
+  }
 
   @survivors[@group_of(item)]
 }
 
 pub fn Level.is_visible(self, item: Size) -> Bool {
   require item < @line.slots.size
+  claim result == @survivors.has(item)
 
   @representative(item) == item
 }
@@ -62,16 +140,29 @@ pub fn Level.is_visible(self, item: Size) -> Bool {
 // item that's hidden itself stands for none.
 pub fn Level.hidden_by(self, item: Size) -> List<Size> {
   require item < @line.slots.size
+  claim every hidden in result { hidden < @item_count() }
+  claim every other in 0..@item_count() {
+    result.has(other) == (other != item and @representative(other) == item)
+  }
+
+  claim every right in 0..result.size {
+    every left in 0..right {
+      result[left] != result[right] and @position(result[left]) <= @position(result[right])
+    }
+  }
 
   if not @is_visible(item) { return [] }
   group = @group_of(item)
-  members = @line.points[@starts[group]..@end_of(group)].map(point => point.item)
-  members.filter(member => member != item)
+  slot = @line.slots[item]
+  before = @line.points[@starts[group]..slot]
+  after = @line.points[slot + 1..@end_of(group)]
+  before.map(point => point.item) + after.map(point => point.item)
 }
 
 // Returns the size of `hidden_by(item)`, without building the list.
 pub fn Level.hidden_count(self, item: Size) -> Size {
   require item < @line.slots.size
+  claim result == @hidden_by(item).size
 
   if not @is_visible(item) { return 0 }
   group = @group_of(item)
@@ -79,10 +170,30 @@ pub fn Level.hidden_count(self, item: Size) -> Size {
 }
 
 fn Level.group_of(self, item: Size) -> Size {
+  proved require item < @line.slots.size
+  claim result < @starts.size and @starts[result] <= @line.slots[item] < @end_of(result)
+
   slot = @line.slots[item]
   @starts.partition_point(start => start <= slot) - 1
 }
 
 fn Level.end_of(self, group: Size) -> Size {
   if group + 1 < @starts.size { @starts[group + 1] } else { @line.points.size }
+}
+
+internal spec fn Level.is_on(self, line: Line) -> Bool { identical(@line.value, line) }
+pub spec fn Level.item_count(self) -> Int { @line.slots.size }
+internal spec fn Level.point(self, item: Int) -> Point { @line.points[@line.slots[item]] }
+pub spec fn Level.position(self, item: Int) -> Int { @point(item).position }
+
+// Whether a is nearer to the hidden item than b is, or is just as near and more important.
+pub spec fn suits_better(hidden: Point, a: Point, b: Point) -> Bool {
+  (distance(hidden.position, a.position), a.rank) < (distance(hidden.position, b.position), b.rank)
+}
+
+// Whether the slots between two survivors prefer the right one just from start on.
+spec fn is_boundary(points: [Point], left: Int, start: Int, right: Int) -> Bool {
+  every slot in left + 1..right {
+    (slot >= start) == suits_better(points[slot], points[right], points[left])
+  }
 }
