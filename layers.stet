@@ -2,9 +2,9 @@
 // their type.
 
 import ./level { Level, group_around }
-import ./line { Line }
+import ./line { Line, distance }
 import ./ranking { has_each_item_once }
-import ./selection { add_survivors, is_spaced }
+import ./selection { add_survivors, gave_way, is_spaced }
 
 pub type Thinning {
   // One level for each spacing, with the widest first.
@@ -12,31 +12,118 @@ pub type Thinning {
   // For each item, the index of the level where it first appears, or none if it never does.
   pub readonly first_levels: List<Size?>,
 }
+  claim every level in @levels { level.item_count() == @first_levels.size }
+  claim every first_level in @first_levels {
+    if first_level is some(index) { index < @levels.size }
+  }
+  // An item is visible from its first level on, and not before.
+  claim every index, level in @levels {
+    every item, first_level in @first_levels {
+      level.survivors.has(item) == has_appeared(first_level, index)
+    }
+  }
 
 // Takes each item's position, all the items from the most important down, and the spacings from the
 // widest down.
 pub fn build_levels(positions: [Int], order: [Size], spacings: [Int]) -> Thinning {
   proved require order.size == positions.size and has_each_item_once(order)
   proved require spacings.sorted((a, b) => a > b)
+  claim result.first_levels.size == positions.size and result.levels.size == spacings.size
+  claim every index, level in result.levels {
+    level.spacing == spacings[index] and level.is_of(positions, order)
+  }
+
+  claim every index, level in result.levels {
+    hides_only_for_cause(level, index, result.first_levels)
+  }
 
   line = Frozen.of(Line.new(positions, order))
   queue = order.map(item => line.slots[item])
   var visible = List.filled(positions.size, false)
   var levels = List<Level>(), first_levels: List<Size?> = List.filled(positions.size, none)
   for index, spacing in spacings {
-    invariant visible.size == positions.size
+    invariant visible.size == positions.size and first_levels.size == positions.size
+    invariant levels.size == index
+    invariant every item, slot in line.slots { visible[slot] == (first_levels[item] is not none) }
+    invariant every first_level in first_levels {
+      if first_level is some(first) { first < index }
+    }
+
+    invariant every done, built in levels { built.spacing == spacings[done] and built.is_on(line) }
+    invariant every done, built in levels {
+      every item, first_level in first_levels {
+        built.survivors.has(item) == has_appeared(first_level, done)
+      }
+    }
+
+    invariant every done, built in levels { hides_only_for_cause(built, done, first_levels) }
     invariant every later in index..spacings.size {
       is_spaced(line.points, visible, spacings[later])
     }
 
+    spec was_visible = visible
+    spec earlier = first_levels
     add_survivors(line.points, queue, spacing, edit visible)
     level = group_around(line, spacing, visible)
-    for item in level.survivors {
-      if first_levels[item] is none { first_levels[item] = index }
+    note_newcomers(level.survivors, index, edit first_levels)
+    prove every done, built in levels { hides_only_for_cause(built, done, first_levels) } by {
+      prove hides_only_for_cause(built, done, earlier)
+      prove every item in 0..first_levels.size {
+        has_appeared(first_levels[item], done - 1) == has_appeared(earlier[item], done - 1)
+      }
     }
 
+    prove every slot, point in line.points {
+      was_visible[slot] == has_appeared(first_levels[point.item], index - 1)
+    }
+
+    prove every slot, point in line.points {
+      visible[slot] == level.survivors.has(point.item) and level.point(point.item) == point
+    }
+
+    prove every item in 0..first_levels.size {
+      level.survivors.has(item)
+        or gave_way(line.points, was_visible, visible, spacing, line.slots[item])
+    }
+
+    prove hides_only_for_cause(level, index, first_levels)
     levels.push(level)
   }
 
   Thinning { levels, first_levels }
+}
+
+// Makes this the first level of each survivor that has none yet.
+fn note_newcomers(survivors: [Size], index: Size, edit first_levels: [Size?]) {
+  proved require every item in survivors { item < first_levels.size }
+  claim every item, before in old first_levels {
+    first_levels[item] == if before is none and survivors.has(item) { some(index) } else { before }
+  }
+
+  for at, item in survivors {
+    invariant every other, before in old first_levels {
+      first_levels[other]
+        == if before is none and survivors[..at].has(other) { some(index) } else { before }
+    }
+
+    if first_levels[item] is none { first_levels[item] = index }
+  }
+}
+
+// Whether an item has appeared by the level at this index.
+pub spec fn has_appeared(first_level: Size?, index: Int) -> Bool {
+  first_level is some(first) and first <= index
+}
+
+// Whether each hidden item is too close to a survivor that's from a wider level or is ranked
+// higher.
+pub spec fn hides_only_for_cause(level: Level, index: Int, first_levels: [Size?]) -> Bool {
+  opaque
+  every item in 0..first_levels.size {
+    level.survivors.has(item) or any survivor in level.survivors {
+      distance(level.position(item), level.position(survivor)) < level.spacing
+        and (has_appeared(first_levels[survivor], index - 1)
+          or level.point(survivor).rank < level.point(item).rank)
+    }
+  }
 }

@@ -186,6 +186,15 @@ pub spec fn Level.item_count(self) -> Int { @line.slots.size }
 internal spec fn Level.point(self, item: Int) -> Point { @line.points[@line.slots[item]] }
 pub spec fn Level.position(self, item: Int) -> Int { @point(item).position }
 
+// Whether the level is of items that have these positions, and this order of importance.
+internal spec fn Level.is_of(self, positions: [Int], order: [Size]) -> Bool {
+  @item_count() == positions.size and every item, position in positions {
+    @position(item) == position
+      and @point(item).rank < order.size
+      and order[@point(item).rank] == item
+  }
+}
+
 // Whether a is nearer to the hidden item than b is, or is just as near and more important.
 pub spec fn suits_better(hidden: Point, a: Point, b: Point) -> Bool {
   (distance(hidden.position, a.position), a.rank) < (distance(hidden.position, b.position), b.rank)

@@ -5,12 +5,12 @@
 
 pub module
 
-import ./layers
-import ./level
-import ./ranking
+import ./layers { hides_only_for_cause }
+import ./level as zoom_level
+import ./ranking { is_consistent, outranks }
 
 pub type Thinning = layers.Thinning
-pub type Level = level.Level
+pub type Level = zoom_level.Level
 
 pub type SpacingError = no_spacings | negative(Int)
 
@@ -34,12 +34,46 @@ pub fn thin<T>(
   is_more_important: fn(T, T) -> Bool,
   spacings: [Int],
 ) -> Thinning fails SpacingError {
+  claim fails == (spacings.is_empty() or spacings.any(spacing => spacing < 0))
+  claim if succeeds {
+    used = result.levels.map(level => level.spacing)
+    is_permutation(used, spacings) and used.sorted((a, b) => a > b)
+  }
+
+  // The claims on Level and Thinning are about the positions that the caller gave.
+  claim if succeeds {
+    result.first_levels.size == items.size and every level in result.levels {
+      level.item_count() == items.size
+        and every item in 0..items.size { level.position(item) == position_of(items[item]) }
+    }
+  }
+
+  // The levels rank the items as the caller does.
+  claim if succeeds and is_consistent(items, is_more_important) {
+    every level in result.levels {
+      every a in 0..items.size {
+        every b in 0..items.size {
+          (level.point(a).rank < level.point(b).rank) == outranks(items, is_more_important, a, b)
+        }
+      }
+    }
+  }
+
+  claim if succeeds {
+    every index, level in result.levels { hides_only_for_cause(level, index, result.first_levels) }
+  }
+
   widest_first = sort_spacings(spacings)
   order = ranking.by_importance(items, is_more_important)
   layers.build_levels(items.map(position_of), order, widest_first)
 }
 
 fn sort_spacings(spacings: [Int]) -> List<Int> fails SpacingError {
+  claim fails == (spacings.is_empty() or spacings.any(spacing => spacing < 0))
+  claim if succeeds {
+    is_permutation(result, spacings) and result.sorted((a, b) => a > b)
+  }
+
   if spacings.is_empty() { fail :no_spacings }
   if spacings.first_where(spacing => spacing < 0) is some(spacing) { fail :negative(spacing) }
   var widest_first = copy spacings
