@@ -1,0 +1,154 @@
+// The rules in NOTES.md, stated as a caller sees them. This file is only here for its proofs. Its
+// claims use their own definitions, so that a slip in one of the package's can't hide.
+
+import ./layers { has_appeared, hides_only_for_cause }
+import ./ranking { is_consistent }
+import ./thinning { Level, Thinning, thin }
+
+pub data Marker { id: Int, at: Int, weight: Int }
+
+// A comparison as a table of the pairs of ids that it says yes to. Every comparison of a list of
+// markers can be written this way, including one that contradicts itself.
+pub type Comparison = Set<(Int, Int)>
+
+pub fn thin_by_any_comparison(markers: [Marker], favored: Comparison, spacings: [Int]) -> Thinning {
+  claim never panics
+  claim terminates
+  claim succeeds == (spacings.size > 0 and spacings.all(spacing => spacing >= 0))
+  claim if succeeds {
+    every level in result.levels { is_uncrowded(markers, level) }
+  }
+
+  claim if succeeds {
+    every level in result.levels {
+      every item in 0..markers.size {
+        survivor = level.representative(item)
+        level.survivors.has(survivor)
+          and if level.survivors.has(item) {
+            survivor == item
+          } else {
+            gap(markers[item], markers[survivor]) < level.spacing
+              and level.hidden_by(survivor).has(item)
+          }
+      }
+    }
+  }
+
+  claim if succeeds { is_nested(result) }
+
+  thin(markers, marker => marker.at, (a, b) => favored.has((a.id, b.id)), spacings)
+}
+
+pub fn thin_by_weight(markers: [Marker], spacings: [Int]) -> Thinning {
+  claim if succeeds {
+    every index in 0..result.levels.size { is_fair(markers, result, index) }
+  }
+
+  // The best marker of all is never hidden.
+  claim if succeeds {
+    every best in 0..markers.size {
+      if every other in 0..markers.size { other == best or wins(markers, best, other) } {
+        result.first_levels[best] == 0
+      }
+    }
+  }
+
+  built = thin(markers, marker => marker.at, (a, b) => a.weight > b.weight, spacings)
+  prove is_consistent(markers, (a, b) => a.weight > b.weight)
+  prove every level in built.levels {
+    every a in 0..markers.size {
+      every b in 0..markers.size {
+        (level.point(a).rank < level.point(b).rank) == wins(markers, a, b)
+      }
+    }
+  }
+
+  prove every index in 0..built.levels.size { is_fair(markers, built, index) } by {
+    cause_is_fair(markers, built, index)
+  }
+
+  prove built.levels.size > 0 and is_fair(markers, built, 0)
+  prove every item in 0..markers.size {
+    built.levels[0].survivors.has(item) == (built.first_levels[item] == 0)
+  }
+
+  prove every item in 0..markers.size {
+    built.levels[0].survivors.has(item)
+      or any other in 0..markers.size { wins(markers, other, item) }
+  }
+
+  built
+}
+
+// Asking a level about one of its items always gets an answer.
+pub fn look_up(level: Level, item: Size) -> (Size, Bool, List<Size>, Size) {
+  proved require item < level.item_count()
+  claim never panics
+  claim terminates
+
+  (
+    level.representative(item),
+    level.is_visible(item),
+    level.hidden_by(item),
+    level.hidden_count(item),
+  )
+}
+
+spec fn gap(a: Marker, b: Marker) -> Int {
+  if a.at < b.at { b.at - a.at } else { a.at - b.at }
+}
+
+spec fn wins(markers: [Marker], a: Int, b: Int) -> Bool {
+  markers[a].weight > markers[b].weight or (markers[a].weight == markers[b].weight and a < b)
+}
+
+spec fn is_uncrowded(markers: [Marker], level: Level) -> Bool {
+  every right in 0..level.survivors.size {
+    every left in 0..right {
+      level.survivors[left] != level.survivors[right]
+        and markers[level.survivors[right]].at - markers[level.survivors[left]].at >= level.spacing
+    }
+  }
+}
+
+// Whether each marker that a level hides is too close to one that beats it or was already visible.
+spec fn is_fair(markers: [Marker], thinning: Thinning, index: Int) -> Bool {
+  opaque
+  level = thinning.levels[index]
+  every item in 0..markers.size {
+    level.survivors.has(item) or any survivor in level.survivors {
+      gap(markers[item], markers[survivor]) < level.spacing
+        and (wins(markers, survivor, item)
+          or (index > 0 and thinning.levels[index - 1].survivors.has(survivor)))
+    }
+  }
+}
+
+spec fn is_nested(thinning: Thinning) -> Bool {
+  every finer in 0..thinning.levels.size {
+    every wider in 0..finer {
+      every item in thinning.levels[wider].survivors { thinning.levels[finer].survivors.has(item) }
+    }
+  }
+}
+
+proof fn cause_is_fair(markers: [Marker], thinning: Thinning, index: Int) {
+  require 0 <= index < thinning.levels.size and thinning.first_levels.size == markers.size
+
+  spec level = thinning.levels[index]
+
+  require hides_only_for_cause(level, index, thinning.first_levels)
+  require every item in 0..markers.size { level.position(item) == markers[item].at }
+  require every a in 0..markers.size {
+    every b in 0..markers.size {
+      (level.point(a).rank < level.point(b).rank) == wins(markers, a, b)
+    }
+  }
+
+  claim is_fair(markers, thinning, index)
+
+  prove every item in 0..markers.size {
+    has_appeared(thinning.first_levels[item], index - 1)
+      == (index > 0 and thinning.levels[index - 1].survivors.has(item))
+  }
+}
