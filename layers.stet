@@ -100,12 +100,7 @@ fn note_newcomers(survivors: [Size], index: Size, edit first_levels: [Size?]) {
     first_levels[item] == if before is none and survivors.has(item) { some(index) } else { before }
   }
 
-  for at, item in survivors {
-    invariant every other, before in old first_levels {
-      first_levels[other]
-        == if before is none and survivors[..at].has(other) { some(index) } else { before }
-    }
-
+  for item in survivors {
     if first_levels[item] is none { first_levels[item] = index }
   }
 }

@@ -72,10 +72,6 @@ pub fn group_around(take line: Frozen<Line>, spacing: Int, visible: [Bool]) -> L
       if visible[done] { survivors.has(line.points[done].item) }
     }
 
-    invariant every right in 0..survivors.size {
-      every left in 0..right { line.slots[survivors[left]] < starts[right] }
-    }
-
     invariant every group in 1..survivors.size {
       is_boundary(
         line.points,

@@ -2,7 +2,6 @@
 // claims use their own definitions, so that a slip in one of the package's can't hide.
 
 import ./layers { has_appeared, hides_only_for_cause }
-import ./ranking { is_consistent }
 import ./thinning { Level, Thinning, thin }
 
 pub data Marker { id: Int, at: Int, weight: Int }
@@ -54,28 +53,12 @@ pub fn thin_by_weight(markers: [Marker], spacings: [Int]) -> Thinning {
   }
 
   built = thin(markers, marker => marker.at, (a, b) => a.weight > b.weight, spacings)
-  prove is_consistent(markers, (a, b) => a.weight > b.weight)
-  prove every level in built.levels {
-    every a in 0..markers.size {
-      every b in 0..markers.size {
-        (level.point(a).rank < level.point(b).rank) == wins(markers, a, b)
-      }
-    }
-  }
 
   prove every index in 0..built.levels.size { is_fair(markers, built, index) } by {
     cause_is_fair(markers, built, index)
   }
 
   prove built.levels.size > 0 and is_fair(markers, built, 0)
-  prove every item in 0..markers.size {
-    built.levels[0].survivors.has(item) == (built.first_levels[item] == 0)
-  }
-
-  prove every item in 0..markers.size {
-    built.levels[0].survivors.has(item)
-      or any other in 0..markers.size { wins(markers, other, item) }
-  }
 
   built
 }

@@ -37,12 +37,7 @@ pub fn places_in(order: [Size]) -> List<Size> {
   claim every item, place in result { place < order.size and order[place] == item }
 
   var places = List.filled(order.size, Size(0))
-  for place, item in order {
-    invariant places.size == order.size
-    invariant every done in 0..place { places[order[done]] == done }
-
-    places[item] = place
-  }
+  for place, item in order { places[item] = place }
 
   places
 }

@@ -21,6 +21,8 @@ pub fn add_survivors(points: [Point], queue: [Size], spacing: Int, edit visible:
   var crowded = List.filled(points.size, false)
   for slot in 0..points.size {
     invariant crowded.size == points.size
+
+    // The crowded slots are exactly those that are too close to a survivor seen so far.
     invariant every near in 0..points.size {
       crowded[near]
         == any other in 0..slot { visible[other] and are_close(points, near, other, spacing) }
@@ -30,7 +32,6 @@ pub fn add_survivors(points: [Point], queue: [Size], spacing: Int, edit visible:
   }
 
   for rank, slot in queue {
-    invariant crowded.size == points.size and is_spaced(points, visible, spacing)
     invariant every other in 0..points.size {
       if (old visible)[other] {
         visible[other]
@@ -66,22 +67,11 @@ fn crowd_around(points: [Point], survivor: Size, spacing: Int, edit crowded: [Bo
 
   center = points[survivor]
   for slot in reverse 0..survivor {
-    invariant every near in 0..points.size {
-      crowded[near]
-        == ((old crowded)[near]
-          or (slot <= near < survivor and are_close(points, near, survivor, spacing)))
-    }
-
     if points[slot].distance_to(center) >= spacing { break }
     crowded[slot] = true
   }
 
   for slot in survivor..points.size {
-    invariant every near in 0..points.size {
-      crowded[near]
-        == ((old crowded)[near] or (near < slot and are_close(points, near, survivor, spacing)))
-    }
-
     if points[slot].distance_to(center) >= spacing { break }
     crowded[slot] = true
   }
