@@ -66,6 +66,8 @@ pub fn build_levels(positions: [Int], order: [Size], spacings: [Int]) -> Thinnin
     add_survivors(line.points, queue, spacing, edit visible)
     level = group_around(line, spacing, visible)
     note_newcomers(level.survivors, index, edit first_levels)
+
+    // The newcomers don't change why the wider levels hid what they did.
     prove every done, built in levels { hides_only_for_cause(built, done, first_levels) } by {
       prove hides_only_for_cause(built, done, earlier)
       prove every item in 0..first_levels.size {
@@ -73,6 +75,7 @@ pub fn build_levels(positions: [Int], order: [Size], spacings: [Int]) -> Thinnin
       }
     }
 
+    // What add_survivors claims in slots is restated for this level in items.
     prove every slot, point in line.points {
       was_visible[slot] == has_appeared(first_levels[point.item], index - 1)
     }

@@ -16,6 +16,7 @@ pub type Level {
 }
   claim @starts.size == @survivors.size and (@line.points.size == 0 or @starts.first() == 0)
   claim every survivor in @survivors { survivor < @line.slots.size }
+  // The groups are in order, and their survivors are a spacing apart.
   claim every right in 0..@survivors.size {
     every left in 0..right {
       @line.slots[@survivors[left]] < @starts[right]
@@ -23,6 +24,7 @@ pub type Level {
     }
   }
   claim every group, survivor in @survivors { @starts[group] <= @line.slots[survivor] }
+  // Each group starts where the hidden items begin to prefer its survivor to the one before.
   claim every group in 1..@survivors.size {
     is_boundary(
       @line.points,
@@ -31,6 +33,7 @@ pub type Level {
       @line.slots[@survivors[group]],
     )
   }
+  // Every hidden item has a survivor that's closer than the spacing.
   claim every item in 0..@line.slots.size {
     any survivor in @survivors {
       survivor == item or distance(@position(item), @position(survivor)) < @spacing
@@ -177,6 +180,8 @@ fn Level.end_of(self, group: Size) -> Size {
   if group + 1 < @starts.size { @starts[group + 1] } else { @line.points.size }
 }
 
+// The rest are definitions for the claims, and are never compiled.
+
 internal spec fn Level.is_on(self, line: Line) -> Bool { identical(@line.value, line) }
 pub spec fn Level.item_count(self) -> Int { @line.slots.size }
 internal spec fn Level.point(self, item: Int) -> Point { @line.points[@line.slots[item]] }
@@ -196,7 +201,7 @@ pub spec fn suits_better(hidden: Point, a: Point, b: Point) -> Bool {
   (distance(hidden.position, a.position), a.rank) < (distance(hidden.position, b.position), b.rank)
 }
 
-// Whether the slots between two survivors prefer the right one just from start on.
+// Whether, of the slots between two survivors, exactly those from `start` on prefer the right one.
 spec fn is_boundary(points: [Point], left: Int, start: Int, right: Int) -> Bool {
   every slot in left + 1..right {
     (slot >= start) == suits_better(points[slot], points[right], points[left])
