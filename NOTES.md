@@ -11,3 +11,10 @@
 3. Zooming in never takes a marker away: an item is visible from the level where it first appears, at all finer ones, and at no wider one.
 4. Nothing is hidden without cause: an item only gives way to a survivor that's too close, and that was visible at a wider level or is more important.
 5. Equal importance favors the earlier item.
+
+## Other rules
+- A spacing that's given twice makes two levels, and the second adds nothing.
+- Items that share a position are listed in the caller's order, in `survivors` and in `hidden_by`.
+- An empty list of items isn't an error, and gives empty levels.
+- `hidden_by` of an item that's hidden itself is empty.
+- If several spacings are negative, the error names the first in the caller's list.
