@@ -12,14 +12,9 @@ pub fn by_importance<T>(items: [T], is_more_important: fn(T, T) -> Bool) -> List
     }
   }
 
-  var order = all_items(items.size)
-
   // Asking both ways makes a tie of what a comparison such as >= says yes to in both directions.
-  order.sort_with((a, b) => {
-    is_more_important(items[a], items[b]) and not is_more_important(items[b], items[a])
-  })
-
-  order
+  order = items.sorted_indexes((a, b) => is_more_important(a, b) and not is_more_important(b, a))
+  order.map(item => Size(item))
 }
 
 pub fn all_items(count: Size) -> List<Size> {

@@ -5,6 +5,9 @@
 
 pub module
 
+// This covers every module that's imported from here, and `stet add` checks it again for each user.
+must not panic
+
 import ./layers { hides_only_for_cause }
 import ./level as zoom_level
 import ./ranking { is_consistent, outranks }
