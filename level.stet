@@ -8,7 +8,8 @@ import ./selection { are_close, is_spaced }
 pub type Level {
   // No two survivors are closer than this.
   pub readonly spacing: Int,
-  // The visible items, from the lowest position to the highest.
+  // The visible items, from the lowest position to the highest. Any that share a position are in
+  // the caller's order.
   pub readonly survivors: List<Size>,
   // The first slot of each survivor's group. The group runs up to the start of the next.
   starts: List<Size>,
@@ -24,6 +25,7 @@ pub type Level {
     }
   }
   claim every group, survivor in @survivors { @starts[group] <= @line.slots[survivor] }
+  claim @is_in_order(@survivors)
   // Each group starts where the hidden items begin to prefer its survivor to the one before.
   claim every group in 1..@survivors.size {
     is_boundary(
@@ -135,8 +137,8 @@ pub fn Level.is_visible(self, item: Size) -> Bool {
   @representative(item) == item
 }
 
-// Returns the hidden items that an item stands for, from the lowest position to the highest. An
-// item that's hidden itself stands for none.
+// Returns the hidden items that an item stands for, from the lowest position to the highest, and in
+// the caller's order where they share one. An item that's hidden itself stands for none.
 pub fn Level.hidden_by(self, item: Size) -> List<Size> {
   require item < @line.slots.size
   claim every hidden in result { hidden < @item_count() }
@@ -144,11 +146,7 @@ pub fn Level.hidden_by(self, item: Size) -> List<Size> {
     result.has(other) == (other != item and @representative(other) == item)
   }
 
-  claim every right in 0..result.size {
-    every left in 0..right {
-      result[left] != result[right] and @position(result[left]) <= @position(result[right])
-    }
-  }
+  claim @is_in_order(result)
 
   if not @is_visible(item) { return [] }
   group = @group_of(item)
@@ -186,6 +184,15 @@ internal spec fn Level.is_on(self, line: Line) -> Bool { identical(@line.value, 
 pub spec fn Level.item_count(self) -> Int { @line.slots.size }
 internal spec fn Level.point(self, item: Int) -> Point { @line.points[@line.slots[item]] }
 pub spec fn Level.position(self, item: Int) -> Int { @point(item).position }
+
+// Whether the items are listed once each, by position and then by their place in the caller's list.
+pub spec fn Level.is_in_order(self, items: [Size]) -> Bool {
+  every right in 0..items.size {
+    every left in 0..right {
+      (@position(items[left]), items[left]) < (@position(items[right]), items[right])
+    }
+  }
+}
 
 // Whether the level is of items that have these positions, and this order of importance.
 internal spec fn Level.is_of(self, positions: [Int], order: [Size]) -> Bool {

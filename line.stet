@@ -17,6 +17,12 @@ pub type Line {
   claim @slots.size == @points.size and is_ascending(@points)
   claim every slot, point in @points { point.item < @slots.size and @slots[point.item] == slot }
   claim every item, slot in @slots { slot < @points.size and @points[slot].item == item }
+  // Items that share a position are in the caller's order.
+  claim every right in 0..@points.size {
+    every left in 0..right {
+      @points[left].position < @points[right].position or @points[left].item < @points[right].item
+    }
+  }
 
 // Takes each item's position, and all the items from the most important down.
 pub fn Line.new(positions: [Int], order: [Size]) -> Line {

@@ -34,6 +34,12 @@ pub fn thin_by_any_comparison(markers: [Marker], favored: Comparison, spacings: 
   }
 
   claim if succeeds { is_nested(result) }
+  claim if succeeds {
+    every level in result.levels {
+      is_in_reading_order(markers, level.survivors)
+        and every item in 0..markers.size { is_in_reading_order(markers, level.hidden_by(item)) }
+    }
+  }
 
   thin(markers, marker => marker.at, (a, b) => favored.has((a.id, b.id)), spacings)
 }
@@ -90,6 +96,16 @@ spec fn is_uncrowded(markers: [Marker], level: Level) -> Bool {
     every left in 0..right {
       level.survivors[left] != level.survivors[right]
         and markers[level.survivors[right]].at - markers[level.survivors[left]].at >= level.spacing
+    }
+  }
+}
+
+// Whether the items go along the line, and in the caller's order where they share a position.
+spec fn is_in_reading_order(markers: [Marker], items: [Size]) -> Bool {
+  every right in 0..items.size {
+    every left in 0..right {
+      markers[items[left]].at < markers[items[right]].at
+        or (markers[items[left]].at == markers[items[right]].at and items[left] < items[right])
     }
   }
 }

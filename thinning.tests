@@ -40,6 +40,12 @@ test "a spacing of 0 shows everything" {
   expect result.levels[1].hidden_by(each(0..3)) == []
 }
 
+test "items that share a position are listed in the caller's order, whatever their importance" {
+  result = thin_pairs([(5, 1), (2, 3), (5, 9), (2, 4), (5, 2)], [10, 0])
+  expect result.levels[0].hidden_by(2) == [1, 3, 0, 4]
+  expect result.levels[1].survivors == [1, 3, 0, 2, 4]
+}
+
 test "no items give empty levels" {
   result = thin_pairs([], [10, 1])
   expect result.levels.map(level => level.survivors.size) == [0, 0]
