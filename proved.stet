@@ -33,6 +33,18 @@ pub fn thin_by_any_comparison(markers: [Marker], favored: Comparison, spacings: 
     }
   }
 
+  // No survivor is nearer to an item than its representative is.
+  claim if succeeds {
+    every level in result.levels {
+      every item in 0..markers.size {
+        every other in level.survivors {
+          gap(markers[item], markers[level.representative(item)])
+            <= gap(markers[item], markers[other])
+        }
+      }
+    }
+  }
+
   claim if succeeds { is_nested(result) }
   claim if succeeds {
     every level in result.levels {
@@ -47,6 +59,20 @@ pub fn thin_by_any_comparison(markers: [Marker], favored: Comparison, spacings: 
 pub fn thin_by_weight(markers: [Marker], spacings: [Int]) -> Thinning {
   claim if succeeds {
     every index in 0..result.levels.size { is_fair(markers, result, index) }
+  }
+
+  // At the same distance, a hidden marker goes to the heavier survivor, and then to the earlier.
+  claim if succeeds {
+    every level in result.levels {
+      every item in 0..markers.size {
+        chosen = level.representative(item)
+        chosen == item or every other in level.survivors {
+          other == chosen
+            or gap(markers[item], markers[other]) != gap(markers[item], markers[chosen])
+            or wins(markers, chosen, other)
+        }
+      }
+    }
   }
 
   // The best marker of all is never hidden.
