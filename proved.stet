@@ -56,7 +56,8 @@ pub fn thin_by_any_comparison(markers: [Marker], favored: Comparison, spacings: 
   thin(markers, marker => marker.at, (a, b) => favored.has((a.id, b.id)), spacings)
 }
 
-pub fn thin_by_weight(markers: [Marker], spacings: [Int]) -> Thinning {
+// The claims don't mention `or_equal`, so ties go the same way with > and with >=.
+pub fn thin_by_weight(markers: [Marker], or_equal: Bool, spacings: [Int]) -> Thinning {
   claim if succeeds {
     every index in 0..result.levels.size { is_fair(markers, result, index) }
   }
@@ -84,7 +85,11 @@ pub fn thin_by_weight(markers: [Marker], spacings: [Int]) -> Thinning {
     }
   }
 
-  built = thin(markers, marker => marker.at, (a, b) => a.weight > b.weight, spacings)
+  built = if or_equal {
+    thin(markers, marker => marker.at, (a, b) => a.weight >= b.weight, spacings)
+  } else {
+    thin(markers, marker => marker.at, (a, b) => a.weight > b.weight, spacings)
+  }
 
   prove every index in 0..built.levels.size { is_fair(markers, built, index) } by {
     cause_is_fair(markers, built, index)

@@ -27,6 +27,13 @@ test "equal importance favors the item that's earlier in the list, wherever it's
   expect thin_pairs([(10, 7), (5, 7), (0, 7)], [10]).levels[0].representative(1) == 0
 }
 
+test "ties go the same way when the comparison is >=" {
+  markers = [10, 5, 0, 11, 1].map(at => Marker { at, weight: 7 })
+  result = thin(markers, marker => marker.at, (a, b) => a.weight >= b.weight, [10])
+  expect result.levels[0].survivors == [2, 0]
+  expect result.levels[0].hidden_by(0) == [1, 3]
+}
+
 test "the spacings may come in any order, and a repeated one adds a level with nothing new" {
   result = thin_pairs([(0, 2), (5, 1)], [5, 10, 5])
   expect result.levels.map(level => level.spacing) == [10, 5, 5]

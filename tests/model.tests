@@ -1,7 +1,7 @@
 // Compares the package with a slow, plain reading of the spec, which shares no code with it.
 
 import random
-import thinning { thin }
+import thinning { Thinning, thin }
 
 data Marker { at: Int, weight: Int }
 
@@ -32,8 +32,15 @@ fn plain_representative(markers: [Marker], survivors: [Size], item: Size) -> Siz
     else panic("a hidden item needs a survivor")
 }
 
+// The model has one answer, whether the caller compares with > or with >=.
 fn expect_agreement(markers: [Marker], spacings: [Int]) {
-  result = thin(markers, marker => marker.at, (a, b) => a.weight > b.weight, spacings)
+  by_more = thin(markers, marker => marker.at, (a, b) => a.weight > b.weight, spacings)
+  by_at_least = thin(markers, marker => marker.at, (a, b) => a.weight >= b.weight, spacings)
+  expect_plain_answer(by_more, markers, spacings)
+  expect_plain_answer(by_at_least, markers, spacings)
+}
+
+fn expect_plain_answer(result: Thinning, markers: [Marker], spacings: [Int]) {
   widest_first = spacings.sorted().reversed()
   first_levels = plain_first_levels(markers, widest_first)
   expect result.first_levels == first_levels
