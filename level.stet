@@ -147,6 +147,7 @@ pub fn Level.hidden_by(self, item: Size) -> List<Size> {
   }
 
   claim @is_in_order(result)
+  claim @survivors.has(item) or result.is_empty()
 
   if not @is_visible(item) { return [] }
   group = @group_of(item)

@@ -46,6 +46,15 @@ pub fn thin_by_any_comparison(markers: [Marker], favored: Comparison, spacings: 
   }
 
   claim if succeeds { is_nested(result) }
+  claim if succeeds { has_true_first_levels(markers, result) }
+
+  // A spacing of 0 shows everything.
+  claim if succeeds {
+    every level in result.levels {
+      level.spacing > 0 or every item in 0..markers.size { level.is_visible(item) }
+    }
+  }
+
   claim if succeeds {
     every level in result.levels {
       is_in_reading_order(markers, level.survivors)
@@ -96,6 +105,31 @@ pub fn thin_by_weight(markers: [Marker], or_equal: Bool, spacings: [Int]) -> Thi
   }
 
   prove built.levels.size > 0 and is_fair(markers, built, 0)
+
+  built
+}
+
+// A spacing that's given twice adds nothing the second time.
+pub fn thin_with_repeats(markers: [Marker], favored: Comparison, spacings: [Int]) -> Thinning {
+  claim if succeeds {
+    every index in 1..result.levels.size {
+      result.levels[index].spacing != result.levels[index - 1].spacing
+        or every item in 0..markers.size { result.first_levels[item] != index }
+    }
+  }
+
+  built = thin_by_any_comparison(markers, favored, spacings)
+
+  // Whatever the first of the two levels hid is still too close to its representative.
+  prove every index in 1..built.levels.size {
+    every item in 0..markers.size {
+      built.levels[index].spacing != built.levels[index - 1].spacing
+        or built.first_levels[item] != index
+    }
+  } by {
+    spec survivor = built.levels[index - 1].representative(item)
+    prove built.levels[index].survivors.has(survivor)
+  }
 
   built
 }
@@ -158,6 +192,18 @@ spec fn is_nested(thinning: Thinning) -> Bool {
   every finer in 0..thinning.levels.size {
     every wider in 0..finer {
       every item in thinning.levels[wider].survivors { thinning.levels[finer].survivors.has(item) }
+    }
+  }
+}
+
+// Whether each marker is visible from its first level on, and only then.
+spec fn has_true_first_levels(markers: [Marker], thinning: Thinning) -> Bool {
+  thinning.first_levels.size == markers.size and every item, first_level in thinning.first_levels {
+    if first_level is some(first) {
+      first < thinning.levels.size
+        and every index, level in thinning.levels { level.survivors.has(item) == (index >= first) }
+    } else {
+      every level in thinning.levels { not level.survivors.has(item) }
     }
   }
 }

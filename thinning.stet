@@ -38,6 +38,8 @@ pub fn thin<T>(
   spacings: [Int],
 ) -> Thinning fails SpacingError {
   claim fails == (spacings.is_empty() or spacings.any(spacing => spacing < 0))
+  claim if fails :negative(spacing) { spacings.first_where(given => given < 0) == spacing }
+  claim (fails :no_spacings) == spacings.is_empty()
   claim if succeeds {
     used = result.levels.map(level => level.spacing)
     is_permutation(used, spacings) and used.sorted((a, b) => a > b)
@@ -73,6 +75,8 @@ pub fn thin<T>(
 
 fn sort_spacings(spacings: [Int]) -> List<Int> fails SpacingError {
   claim fails == (spacings.is_empty() or spacings.any(spacing => spacing < 0))
+  claim if fails :negative(spacing) { spacings.first_where(given => given < 0) == spacing }
+  claim (fails :no_spacings) == spacings.is_empty()
   claim if succeeds {
     is_permutation(result, spacings) and result.sorted((a, b) => a > b)
   }
