@@ -1,7 +1,11 @@
 // One zoom level: which items are visible, and which hidden items each of them stands for.
 
+import cost
 import ./line { Line, Point, distance, is_ascending }
 import ./selection { are_close, is_spaced }
+
+// A binary search of a list of any size takes no more steps than this.
+const search_steps = 64
 
 // A survivor and the items that it represents make a group. Each group is a run of neighboring
 // slots, so a level takes memory for its survivors alone, and all the levels share one line.
@@ -127,12 +131,15 @@ pub fn Level.representative(self, item: Size) -> Size {
     not suits_better(@point(item), @point(other), @point(result))
   }
 
+  claim cost.steps() <= search_steps
+
   @survivors[@group_of(item)]
 }
 
 pub fn Level.is_visible(self, item: Size) -> Bool {
   require item < @line.slots.size
   claim result == @survivors.has(item)
+  claim cost.steps() <= search_steps
 
   @representative(item) == item
 }
@@ -148,6 +155,7 @@ pub fn Level.hidden_by(self, item: Size) -> List<Size> {
 
   claim @is_in_order(result)
   claim @survivors.has(item) or result.is_empty()
+  claim cost.steps() <= 2 * search_steps + 3 * result.size
 
   if not @is_visible(item) { return [] }
   group = @group_of(item)
@@ -161,6 +169,7 @@ pub fn Level.hidden_by(self, item: Size) -> List<Size> {
 pub fn Level.hidden_count(self, item: Size) -> Size {
   require item < @line.slots.size
   claim result == @hidden_by(item).size
+  claim cost.steps() <= 2 * search_steps
 
   if not @is_visible(item) { return 0 }
   group = @group_of(item)
