@@ -57,6 +57,7 @@ pub fn group_around(take line: Frozen<Line>, spacing: Int, visible: [Bool]) -> L
 
   claim result.spacing == spacing and result.is_on(old line)
   claim every item, slot in old line.slots { result.survivors.has(item) == visible[slot] }
+  claim cost.steps() <= 4 * visible.size
 
   var survivors = List<Size>(), starts = List<Size>()
   var previous: Size? = none
@@ -90,6 +91,8 @@ pub fn group_around(take line: Frozen<Line>, spacing: Int, visible: [Bool]) -> L
       )
     }
 
+    invariant cost.steps() <= 3 * slot + (previous else 0)
+
     if not visible[slot] { continue }
     survivors.push(point.item)
     starts.push(if previous is some(left) { boundary(line.points, left, slot) } else { 0 })
@@ -104,6 +107,7 @@ pub fn group_around(take line: Frozen<Line>, spacing: Int, visible: [Bool]) -> L
 fn boundary(points: [Point], left: Size, right: Size) -> Size {
   proved require is_ascending(points) and left < right < points.size
   claim left < result <= right and is_boundary(points, left, result, right)
+  claim cost.steps() <= right - left
 
   for slot in left + 1..right {
     if prefers(points[slot], points[right], over: points[left]) { return slot }
