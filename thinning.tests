@@ -66,6 +66,28 @@ test "positions and spacings may use all of Int's range" {
   expect result.levels[0].hidden_by(3) == [2, 4]
 }
 
+test "each position is read once, and the items are sorted once, however many levels there are" {
+  var reads = 0, comparisons = 0
+  markers = List.filled_by(1024, i => Marker { at: i, weight: i * 7919 % 1024 })
+  _ = thin(
+    markers,
+    marker => {
+      reads += 1
+      marker.at
+    },
+    (a, b) => {
+      comparisons += 1
+      a.weight > b.weight
+    },
+    List.filled_by(20, level => level * 10),
+  )
+
+  expect reads == 1024
+
+  // A sort compares about n log n pairs, and each may be asked both ways.
+  expect comparisons <= 2 * 1024 * 10
+}
+
 test "missing and negative spacings are refused" {
   expect thin_pairs([(0, 1)], []) fails :no_spacings
   expect thin_pairs([], [4, -2, -3]) fails :negative(-2)

@@ -1,13 +1,15 @@
 // Thins a million items at twenty spacings, in the shapes that would make a careless version slow,
-// and checks every level. It prints how long each thinning took.
+// and checks every level. It fails if a thinning takes too much CPU time or memory.
 
 import random
+import tasks
 import thinning { Level, thin }
 
 const count = 1_000_000
 
 data Marker { at: Int, weight: Int }
 data Broken { rule: Text, spacing: Int }
+data OverLimit { shape: Text, limit: tasks.StopReason }
 
 fn check_level(markers: [Marker], level: Level) {
   var accounted_for = 0
@@ -30,21 +32,33 @@ fn check_level(markers: [Marker], level: Level) {
   }
 }
 
-fn run(shape: Str, markers: [Marker]) {
-  spacings = List.filled_by(20, level => 1 << (24 - level))
+// The limit is on CPU time, so other programs on the machine don't use it up.
+fn run(shape: Str, markers: [Marker], spacings: [Int], time: Duration, megabytes: Int = 256) {
+  limits = tasks.Limits { cpu: :total(time), memory: megabytes << 20 }
   start = Clock.monotonic()
-  result = thin(markers, marker => marker.at, (a, b) => a.weight > b.weight, spacings)
+  result = tasks.isolated(limits, f: () => {
+    thin(markers, marker => marker.at, (a, b) => a.weight > b.weight, spacings)
+  }) catch tasks.StopReport(report) {
+    fail OverLimit { shape, limit: report.reason }
+  }
+
   Console.print("{shape}: {Clock.monotonic() - start}")
   for level in result.levels { check_level(markers, level) }
 }
 
+// Each time limit is about ten times what the work took, to leave room for a slower machine.
 fn main() {
+  spacings = List.filled_by(20, level => 1 << (24 - level))
   var rng = random.new(1)
-  run("scattered", List.filled_by(count, _ => Marker {
-    at: rng.below(1 << 28),
-    weight: rng.below(count),
-  }))
+  scattered =
+    List.filled_by(count, _ => Marker { at: rng.below(1 << 28), weight: rng.below(count) })
+  run("scattered", scattered, spacings, 10s)
+  run("rising", List.filled_by(count, i => Marker { at: i * 32, weight: i }), spacings, 4s)
+  run("all in one place", List.filled(count, Marker { at: 0, weight: 0 }), spacings, 2s)
+  run("all visible", scattered, [0], 4s)
 
-  run("rising", List.filled_by(count, i => Marker { at: i * 32, weight: i }))
-  run("all in one place", List.filled(count, Marker { at: 0, weight: 0 }))
+  // These levels have at most 16 survivors each. If a level kept even a byte for each item, they'd
+  // take 20 MB.
+  wide = List.filled_by(1000, level => (1 << 24) + level)
+  run("many levels", scattered[..20_000], wide, 2s, megabytes: 6)
 }
