@@ -126,9 +126,6 @@ pub fn thin_with_repeats(markers: [Marker], favored: Comparison, spacings: [Int]
       built.levels[index].spacing != built.levels[index - 1].spacing
         or built.first_levels[item] != index
     }
-  } by {
-    spec survivor = built.levels[index - 1].representative(item)
-    prove built.levels[index].survivors.has(survivor)
   }
 
   built
@@ -222,9 +219,4 @@ proof fn cause_is_fair(markers: [Marker], thinning: Thinning, index: Int) {
   }
 
   claim is_fair(markers, thinning, index)
-
-  prove every item in 0..markers.size {
-    has_appeared(thinning.first_levels[item], index - 1)
-      == (index > 0 and thinning.levels[index - 1].survivors.has(item))
-  }
 }

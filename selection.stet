@@ -24,8 +24,9 @@ pub fn add_survivors(points: [Point], queue: [Size], spacing: Int, edit visible:
   var crowded = List.filled(points.size, false)
   spec var counted = List.filled(points.size, false)
   for slot in 0..points.size {
-    invariant crowded.size == points.size and counted.size == points.size
-    invariant every other in 0..points.size { counted[other] == (other < slot and visible[other]) }
+    // The cost so far is that of the survivors seen so far.
+    invariant counted.size == points.size
+      and every other in 0..points.size { counted[other] == (other < slot and visible[other]) }
     invariant cost.steps()
       <= points.size + 1 + 3 * slot + crowding(points, counted, spacing, points.size)
 
@@ -86,10 +87,6 @@ fn crowd_around(points: [Point], survivor: Size, spacing: Int, edit crowded: [Bo
 
   center = points[survivor]
   for slot in reverse 0..survivor {
-    invariant cost.steps()
-      <= close_count(points, survivor, spacing, survivor)
-        - close_count(points, survivor, spacing, slot)
-
     if points[slot].distance_to(center) >= spacing { break }
     crowded[slot] = true
   }
