@@ -14,7 +14,6 @@
 
 ## Other rules
 - A spacing that's given twice makes two levels, and the second adds nothing.
-- Items that share a position are listed in the caller's order, in `survivors` and in `hidden_by`.
 - An empty list of items isn't an error, and gives empty levels.
 - `hidden_by` of an item that's hidden itself is empty.
 - If several spacings are negative, the error names the first in the caller's list.

@@ -36,7 +36,7 @@ That prints `launch +2` and `review +0`. demo/main.stet is a longer example, whi
 
 Items may be of any type, and a position may be any Int. Items and spacings may come in any order. A spacing of 0 shows everything. The call fails with a `SpacingError` if there are no spacings, or if one is negative.
 
-The result refers to an item by its index in your list.
+The result refers to an item by its index in your list. Giving a level's method an index that's outside your list panics.
 
 | On the `Thinning` | What it gives |
 |-|-|
@@ -52,9 +52,11 @@ The result refers to an item by its index in your list.
 | `hidden_by(item)` | The hidden items that a survivor stands for, in order of position |
 | `hidden_count(item)` | How many of those there are |
 
+In `survivors` and in `hidden_by`, items that share a position are in the order of your list.
+
 A representative can be less important than an item that it stands for, because the nearest survivor is chosen, and because a survivor of a wider level never gives up its place.
 
-`thin` sorts the items by importance and by position, and then takes linear time for each level. A million items at twenty spacings took under a second. A level's memory grows only with its survivors, and its methods each do a binary search.
+`thin` sorts the items by importance and by position, and then takes linear time for each level. A million items at twenty spacings took under a second. A level's memory grows only with its survivors, and its methods each do one or two binary searches.
 
 ## What's proved
 
@@ -62,15 +64,38 @@ For any positions, any spacings and any comparison, even one that contradicts it
 
 - At every level, survivors are at least that level's spacing apart.
 - Every hidden item is closer than the spacing to its representative, and no survivor is nearer. It's listed once, under that survivor alone, and `hidden_count` agrees with the list.
+- `survivors` and `hidden_by` are in order of position, and in your list's order where items share one.
 - An item is visible at its first level and all finer ones, and at no wider one.
-- There's one level for each spacing, widest first, and `thin` fails only for missing or negative spacings.
-- `thin` ends and doesn't panic, if the same is true of your two functions. So do a level's methods, for any index in your list.
+- There's one level for each spacing, widest first. A spacing of 0 shows everything, and a repeated one adds nothing.
+- `thin` fails only for missing or negative spacings, and its error says which, naming the first negative one.
+- `thin` ends and doesn't panic, if the same is true of your two functions and memory doesn't run out. So do a level's methods, for any index in your list. The package says `must not panic`, which `stet add` checks for you.
 
-For any comparison that the items can be sorted by, with ties going to the earlier item:
+For any comparison that the items can be sorted by, with ties going to the earlier item whether you write `>` or `>=`:
 
-- An item is hidden only if it's too close to a survivor that's more important, or that was visible at a wider level.
-- A hidden item that's as near to two survivors goes to the more important one.
+- An item is hidden only if it's too close to a survivor that's more important, or equally important and earlier, or that was visible at a wider level.
+- A hidden item that's as near to two survivors goes to the more important one, and then to the earlier.
 
-The proofs assume that your two functions have no side effects, and that the standard library's sorts do what they claim. They're checked for the item type in proved.stet, which states the main rules from a caller's side. All that comes after reading the positions and ranking the items is the same code for every type.
+On speed, counted in Stet's steps, which are roughly loop iterations:
 
-An index that's outside your list is checked at run time, and panics. Speed, the error messages and the demo are only tested. The tests also compare every answer with a plain model of the spec (tests/model.tests).
+- Choosing a level's survivors takes at most 10 steps an item, plus one, and giving them their hidden items takes at most 4 more.
+- A level's methods take at most 128 steps, and `hidden_by` takes at most 3 more for each item that it returns.
+
+### Where the proofs stop
+
+They assume that your two functions have no side effects, and that the standard library, such as its sorts and its binary search, does what it claims. They're checked for the item type in proved.stet, and all that comes after reading the positions and ranking the items is the same code for every type.
+
+proved.stet states the main rules again from a caller's side, with definitions of its own. For the two rules on importance, it does that for whole-number weights, with `>` and with `>=`. For other comparisons, those two rest on the package's own definitions (`outranks`, `is_consistent`, `hides_only_for_cause` and `suits_better`).
+
+A build keeps some of the package's index checks although they're proved never to fail, so your release's report may still count them as places that can panic.
+
+### What's checked at run time
+
+An index that you give to a level's method is checked, and one outside your list panics. tests/misuse.tests tries that on all four methods.
+
+### What's only tested
+
+- The time and memory of `thin` as a whole. test/large.stet thins a million items in four shapes, and fails at about ten times the usual CPU time, or at 256 MB. It also builds a thousand sparse levels in 6 MB. A smaller slowdown would pass.
+- That each position is read once, and the items are ranked once, however many levels there are.
+- The wording of the error messages, and the demo.
+
+The tests also compare every answer with a plain model of the spec, with both `>` and `>=` (tests/model.tests).
