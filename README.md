@@ -75,11 +75,6 @@ For any comparison that the items can be sorted by, with ties going to the earli
 - An item is hidden only if it's too close to a survivor that's more important, or equally important and earlier, or that was visible at a wider level.
 - A hidden item that's as near to two survivors goes to the more important one, and then to the earlier.
 
-On speed, counted in Stet's steps, which are roughly loop iterations:
-
-- Choosing a level's survivors takes at most 10 steps an item, plus one, and giving them their hidden items takes at most 4 more.
-- A level's methods take at most 128 steps, and `hidden_by` takes at most 3 more for each item that it returns.
-
 ### Where the proofs stop
 
 They assume that your two functions have no side effects, and that the standard library, such as its sorts and its binary search, does what it claims. They're checked for the item type in proved.stet, and all that comes after reading the positions and ranking the items is the same code for every type.
@@ -94,7 +89,7 @@ An index that you give to a level's method is checked, and one outside your list
 
 ### What's only tested
 
-- The time and memory of `thin` as a whole. test/large.stet thins a million items in four shapes, and fails at about ten times the usual CPU time, or at 256 MB. It also builds a thousand sparse levels in 6 MB. A smaller slowdown would pass.
+- Time and memory. test/large.stet thins a million items in four shapes, and fails at about ten times the usual CPU time, or at 256 MB. It also builds a thousand sparse levels in 6 MB, and asks each finest level about every item within a time limit. A smaller slowdown would pass.
 - That each position is read once, and the items are ranked once, however many levels there are.
 - The wording of the error messages, and the demo.
 

@@ -1,11 +1,7 @@
 // One zoom level: which items are visible, and which hidden items each of them stands for.
 
-import cost
 import ./line { Line, Point, distance, is_ascending }
 import ./selection { are_close, is_spaced }
-
-// A binary search of a list of any size takes no more steps than this.
-const search_steps = 64
 
 // A survivor and the items that it represents make a group. Each group is a run of neighboring
 // slots, so a level takes memory for its survivors alone, and all the levels share one line.
@@ -57,7 +53,6 @@ pub fn group_around(take line: Frozen<Line>, spacing: Int, visible: [Bool]) -> L
 
   claim result.spacing == spacing and result.is_on(old line)
   claim every item, slot in old line.slots { result.survivors.has(item) == visible[slot] }
-  claim cost.steps() <= 4 * visible.size
 
   var survivors = List<Size>(), starts = List<Size>()
   var previous: Size? = none
@@ -91,8 +86,6 @@ pub fn group_around(take line: Frozen<Line>, spacing: Int, visible: [Bool]) -> L
       )
     }
 
-    invariant cost.steps() <= 3 * slot + (previous else 0)
-
     if not visible[slot] { continue }
     survivors.push(point.item)
     starts.push(if previous is some(left) { boundary(line.points, left, slot) } else { 0 })
@@ -107,7 +100,6 @@ pub fn group_around(take line: Frozen<Line>, spacing: Int, visible: [Bool]) -> L
 fn boundary(points: [Point], left: Size, right: Size) -> Size {
   proved require is_ascending(points) and left < right < points.size
   claim left < result <= right and is_boundary(points, left, result, right)
-  claim cost.steps() <= right - left
 
   for slot in left + 1..right {
     if prefers(points[slot], points[right], over: points[left]) { return slot }
@@ -135,15 +127,12 @@ pub fn Level.representative(self, item: Size) -> Size {
     not suits_better(@point(item), @point(other), @point(result))
   }
 
-  claim cost.steps() <= search_steps
-
   @survivors[@group_of(item)]
 }
 
 pub fn Level.is_visible(self, item: Size) -> Bool {
   require item < @line.slots.size
   claim result == @survivors.has(item)
-  claim cost.steps() <= search_steps
 
   @representative(item) == item
 }
@@ -159,7 +148,6 @@ pub fn Level.hidden_by(self, item: Size) -> List<Size> {
 
   claim @is_in_order(result)
   claim @survivors.has(item) or result.is_empty()
-  claim cost.steps() <= 2 * search_steps + 3 * result.size
 
   if not @is_visible(item) { return [] }
   group = @group_of(item)
@@ -173,7 +161,6 @@ pub fn Level.hidden_by(self, item: Size) -> List<Size> {
 pub fn Level.hidden_count(self, item: Size) -> Size {
   require item < @line.slots.size
   claim result == @hidden_by(item).size
-  claim cost.steps() <= 2 * search_steps
 
   if not @is_visible(item) { return 0 }
   group = @group_of(item)

@@ -1,7 +1,7 @@
 // The rules in NOTES.md, stated as a caller sees them. This file is only here for its proofs. Its
 // claims use their own definitions, so that a slip in one of the package's can't hide.
 
-import ./layers { has_appeared, hides_only_for_cause }
+import ./layers { hides_only_for_cause }
 import ./thinning { Level, Thinning, thin }
 
 pub data Marker { id: Int, at: Int, weight: Int }

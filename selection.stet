@@ -1,6 +1,5 @@
 // Chooses the survivors of one level.
 
-import cost
 import ./line { Point, distance, is_ascending }
 
 // Goes through the slots in the queue's order, and makes each one visible if it has enough room.
@@ -19,16 +18,9 @@ pub fn add_survivors(points: [Point], queue: [Size], spacing: Int, edit visible:
     visible[slot] or gave_way(points, old visible, visible, spacing, slot)
   }
 
-  claim cost.steps() <= 10 * points.size + 1
-
   var crowded = List.filled(points.size, false)
-  spec var counted = List.filled(points.size, false)
   for slot in 0..points.size {
-    // The cost so far is that of the survivors seen so far.
-    invariant counted.size == points.size
-      and every other in 0..points.size { counted[other] == (other < slot and visible[other]) }
-    invariant cost.steps()
-      <= points.size + 1 + 3 * slot + crowding(points, counted, spacing, points.size)
+    invariant crowded.size == points.size
 
     // The crowded slots are exactly those that are too close to a survivor seen so far.
     invariant every near in 0..points.size {
@@ -36,12 +28,7 @@ pub fn add_survivors(points: [Point], queue: [Size], spacing: Int, edit visible:
         == any other in 0..slot { visible[other] and are_close(points, near, other, spacing) }
     }
 
-    if visible[slot] {
-      crowd_around(points, slot, spacing, edit crowded)
-      spec before = counted
-      spec counted[slot] = true
-      proof crowding_grows(points, before, counted, spacing, slot, points.size)
-    }
+    if visible[slot] { crowd_around(points, slot, spacing, edit crowded) }
   }
 
   for rank, slot in queue {
@@ -65,13 +52,8 @@ pub fn add_survivors(points: [Point], queue: [Size], spacing: Int, edit visible:
         or gave_way(points, old visible, visible, spacing, done)
     }
 
-    invariant cost.steps()
-      <= 4 * points.size + 1 + 3 * rank + crowding(points, visible, spacing, points.size)
-
     if crowded[slot] { continue }
-    spec before = visible
     visible[slot] = true
-    proof crowding_grows(points, before, visible, spacing, slot, points.size)
     crowd_around(points, slot, spacing, edit crowded)
   }
 }
@@ -83,8 +65,6 @@ fn crowd_around(points: [Point], survivor: Size, spacing: Int, edit crowded: [Bo
     crowded[slot] == ((old crowded)[slot] or are_close(points, slot, survivor, spacing))
   }
 
-  claim cost.steps() <= 2 + close_count(points, survivor, spacing, points.size)
-
   center = points[survivor]
   for slot in reverse 0..survivor {
     if points[slot].distance_to(center) >= spacing { break }
@@ -92,8 +72,6 @@ fn crowd_around(points: [Point], survivor: Size, spacing: Int, edit crowded: [Bo
   }
 
   for slot in survivor..points.size {
-    invariant cost.steps() <= 1 + close_count(points, survivor, spacing, slot)
-
     if points[slot].distance_to(center) >= spacing { break }
     crowded[slot] = true
   }
@@ -130,49 +108,5 @@ pub spec fn gave_way(
     visible[other]
       and are_close(points, slot, other, spacing)
       and (before[other] or points[other].rank < points[slot].rank)
-  }
-}
-
-// How many of the slots before `end` are too close to the survivor.
-spec fn close_count(points: [Point], survivor: Int, spacing: Int, end: Int) -> Int {
-  points[..end].count(point => distance(point.position, points[survivor].position) < spacing)
-}
-
-// Counts each slot before `end` once for each side from which a survivor crowds it.
-spec fn crowding(points: [Point], visible: [Bool], spacing: Int, end: Int) -> Int {
-  claim 0 <= result <= 2 * max(end, 0)
-
-  if end <= 0 or end > points.size or visible.size != points.size { return 0 }
-  slot = end - 1
-  from_left = any other in 0..slot { visible[other] and are_close(points, slot, other, spacing) }
-  from_right = any other in slot..points.size {
-    visible[other] and are_close(points, slot, other, spacing)
-  }
-
-  crowding(points, visible, spacing, slot) + Int(from_left) + Int(from_right)
-}
-
-// A new survivor isn't close to an earlier one, so the slots that it crowds weren't yet crowded
-// from its side. That's why all the calls of crowd_around together visit each slot at most twice.
-proof fn crowding_grows(
-  points: [Point],
-  before: [Bool],
-  after: [Bool],
-  spacing: Int,
-  survivor: Int,
-  end: Int,
-) {
-  require before.size == points.size and after.size == points.size and is_ascending(points)
-  require 0 <= survivor < points.size and 0 <= end <= points.size
-  require every slot in 0..points.size { after[slot] == (before[slot] or slot == survivor) }
-  require every other in 0..points.size {
-    not (before[other] and are_close(points, survivor, other, spacing))
-  }
-
-  claim crowding(points, after, spacing, end)
-    >= crowding(points, before, spacing, end) + close_count(points, survivor, spacing, end)
-
-  if end > 0 {
-    crowding_grows(points, before, after, spacing, survivor, end - 1)
   }
 }

@@ -1,5 +1,5 @@
 // Thins a million items at twenty spacings, in the shapes that would make a careless version slow,
-// and checks every level. It fails if a thinning takes too much CPU time or memory.
+// and checks every level. It fails if thinning or looking up takes too much CPU time or memory.
 
 import random
 import tasks
@@ -32,6 +32,22 @@ fn check_level(markers: [Marker], level: Level) {
   }
 }
 
+// Asks about every item, which would take hours if a method searched or built a whole list.
+fn look_up_all(markers: [Marker], level: Level) {
+  var hidden = 0, listed = 0
+  for item in 0..markers.size {
+    if not level.is_visible(item) and level.hidden_count(level.representative(item)) > 0 {
+      hidden += 1
+    }
+
+    listed += level.hidden_by(item).size
+  }
+
+  if hidden != listed {
+    fail Broken { rule: "the methods agree", spacing: level.spacing }
+  }
+}
+
 // The limit is on CPU time, so other programs on the machine don't use it up.
 fn run(shape: Str, markers: [Marker], spacings: [Int], time: Duration, megabytes: Int = 256) {
   limits = tasks.Limits { cpu: :total(time), memory: megabytes << 20 }
@@ -43,6 +59,14 @@ fn run(shape: Str, markers: [Marker], spacings: [Int], time: Duration, megabytes
   }
 
   Console.print("{shape}: {Clock.monotonic() - start}")
+  finest = result.levels[result.levels.size - 1]
+  tasks.isolated(
+    tasks.Limits { cpu: :total(10s) },
+    f: () => look_up_all(markers, finest),
+  ) catch tasks.StopReport(report) {
+    fail OverLimit { shape: "{shape}, looking up", limit: report.reason }
+  }
+
   for level in result.levels { check_level(markers, level) }
 }
 
