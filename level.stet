@@ -77,6 +77,7 @@ pub fn group_around(take line: Frozen<Line>, spacing: Int, visible: [Bool]) -> L
       if visible[done] { survivors.has(line.points[done].item) }
     }
 
+    // Each group so far starts where the hidden items begin to prefer its survivor.
     invariant every group in 1..survivors.size {
       is_boundary(
         line.points,

@@ -20,8 +20,6 @@ pub fn add_survivors(points: [Point], queue: [Size], spacing: Int, edit visible:
 
   var crowded = List.filled(points.size, false)
   for slot in 0..points.size {
-    invariant crowded.size == points.size
-
     // The crowded slots are exactly those that are too close to a survivor seen so far.
     invariant every near in 0..points.size {
       crowded[near]
