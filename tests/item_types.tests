@@ -2,24 +2,30 @@
 
 import thinning { thin }
 
-// A value of this type can't be copied, and can't be dropped without being taken apart.
-unique type Booking { day: Int, guests: Int } must finish
-
-fn busiest(bookings: [Booking]) -> List<Size> {
-  week = thin(bookings, booking => booking.day, (a, b) => a.guests > b.guests, [7]) catch e {
+// `Any` promises nothing about T, so this compiles only if `thin` accepts items of every type.
+fn weekly<T: Any>(items: [T], day_of: fn(T) -> Int, weight_of: fn(T) -> Int) -> List<Size> {
+  timeline = thin(items, day_of, (a, b) => weight_of(a) > weight_of(b), [7]) catch e {
     panic("{e}")
   }
 
-  week.levels[0].survivors
+  timeline.levels[0].survivors
 }
+
+// A value of this type can't be copied, and can't be dropped without being taken apart.
+unique type Booking { day: Int, guests: Int } must finish
 
 test "items may be of a type that must be finished" {
   var bookings = List<Booking>()
   bookings.push(Booking { day: 1, guests: 2 })
   bookings.push(Booking { day: 3, guests: 5 })
   bookings.push(Booking { day: 10, guests: 1 })
-  survivors = busiest(bookings)
+  survivors = weekly(bookings, booking => booking.day, booking => booking.guests)
   for booking in take bookings { Booking { .. } = take booking }
 
   expect survivors == [1, 2]
+}
+
+test "items may be borrowed" {
+  words = "to timeline at incomprehensibly".words().list()
+  expect weekly(words, word => word.size, word => -word.size) == [0, 3]
 }
