@@ -2,7 +2,7 @@
 
 // Returns the items' indexes, with the most important first. The sort is stable, so of two that are
 // equally important, the earlier comes first.
-pub fn by_importance<T>(items: [T], is_more_important: fn(T, T) -> Bool) -> List<Size> {
+pub fn by_importance<T: Any>(items: [T], is_more_important: fn(T, T) -> Bool) -> List<Size> {
   claim result.size == items.size and has_each_item_once(result)
   claim if is_consistent(items, is_more_important) {
     every later in 0..result.size {

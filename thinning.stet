@@ -31,7 +31,7 @@ SpacingError is Shown {
 //
 // `is_more_important(a, b)` compares as it would for a sort. Where it favors neither item, or both,
 // the one that's earlier in the list wins. The items and the spacings may be in any order.
-pub fn thin<T>(
+pub fn thin<T: Any>(
   items: [T],
   position_of: fn(T) -> Int,
   is_more_important: fn(T, T) -> Bool,
