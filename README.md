@@ -79,7 +79,7 @@ For any comparison that the items can be sorted by, with ties going to the earli
 
 They assume that your two functions have no side effects, and that the standard library, such as its sorts and its binary search, does what it claims. They're checked for the item type in proved.stet, and all that comes after reading the positions and ranking the items is the same code for every type.
 
-proved.stet states the main rules again from a caller's side, with definitions of its own. For the two rules on importance, it does that for whole-number weights, with `>` and with `>=`. For other comparisons, those two rest on the package's own definitions (`outranks`, `is_consistent`, `hides_only_for_cause` and `suits_better`).
+proved.stet states the main rules again from a caller's side, with definitions of its own. It states the two rules on importance for whole-number weights with `>` and with `>=`, and for any other comparison that puts the items in the order of some weights.
 
 A build keeps some of the package's index checks although they're proved never to fail, so your release's report may still count them as places that can panic.
 

@@ -13,7 +13,7 @@ pub type Comparison = Set<(Int, Int)>
 pub fn thin_by_any_comparison(markers: [Marker], favored: Comparison, spacings: [Int]) -> Thinning {
   claim never panics
   claim terminates
-  claim succeeds == (spacings.size > 0 and spacings.all(spacing => spacing >= 0))
+  claim succeeds == are_usable(spacings)
   claim if succeeds {
     every level in result.levels { is_uncrowded(markers, level) }
   }
@@ -71,18 +71,8 @@ pub fn thin_by_weight(markers: [Marker], or_equal: Bool, spacings: [Int]) -> Thi
     every index in 0..result.levels.size { is_fair(markers, result, index) }
   }
 
-  // At the same distance, a hidden marker goes to the heavier survivor, and then to the earlier.
   claim if succeeds {
-    every level in result.levels {
-      every item in 0..markers.size {
-        chosen = level.representative(item)
-        chosen == item or every other in level.survivors {
-          other == chosen
-            or gap(markers[item], markers[other]) != gap(markers[item], markers[chosen])
-            or wins(markers, chosen, other)
-        }
-      }
-    }
+    every level in result.levels { settles_equal_distances(markers, level) }
   }
 
   // The best marker of all is never hidden.
@@ -105,6 +95,46 @@ pub fn thin_by_weight(markers: [Marker], or_equal: Bool, spacings: [Int]) -> Thi
   }
 
   prove built.levels.size > 0 and is_fair(markers, built, 0)
+
+  built
+}
+
+// Markers can be sorted by a comparison exactly when it follows some weights. Of two that weigh the
+// same, it may say yes both ways or neither way, and it may do so differently for each pair.
+pub fn thin_by_sortable_comparison(
+  markers: [Marker],
+  favored: Comparison,
+  spacings: [Int],
+) -> Thinning {
+  proved require every a in markers {
+    every b in markers {
+      (favored.has((a.id, b.id)) and not favored.has((b.id, a.id))) == (a.weight > b.weight)
+    }
+  }
+
+  claim succeeds == are_usable(spacings)
+  claim if succeeds {
+    every index in 0..result.levels.size { is_fair(markers, result, index) }
+  }
+
+  claim if succeeds {
+    every level in result.levels { settles_equal_distances(markers, level) }
+  }
+
+  built = thin(markers, marker => marker.at, (a, b) => favored.has((a.id, b.id)), spacings)
+
+  // Both rules follow once the levels' ranks are known to be those of the weights.
+  prove every level in built.levels {
+    every a in 0..markers.size {
+      every b in 0..markers.size {
+        (level.point(a).rank < level.point(b).rank) == wins(markers, a, b)
+      }
+    }
+  }
+
+  prove every index in 0..built.levels.size { is_fair(markers, built, index) } by {
+    cause_is_fair(markers, built, index)
+  }
 
   built
 }
@@ -145,6 +175,10 @@ pub fn look_up(level: Level, item: Size) -> (Size, Bool, List<Size>, Size) {
   )
 }
 
+spec fn are_usable(spacings: [Int]) -> Bool {
+  spacings.size > 0 and spacings.all(spacing => spacing >= 0)
+}
+
 spec fn gap(a: Marker, b: Marker) -> Int {
   if a.at < b.at { b.at - a.at } else { a.at - b.at }
 }
@@ -181,6 +215,18 @@ spec fn is_fair(markers: [Marker], thinning: Thinning, index: Int) -> Bool {
       gap(markers[item], markers[survivor]) < level.spacing
         and (wins(markers, survivor, item)
           or (index > 0 and thinning.levels[index - 1].survivors.has(survivor)))
+    }
+  }
+}
+
+// Whether a marker that's hidden between equally near survivors goes to the one that wins.
+spec fn settles_equal_distances(markers: [Marker], level: Level) -> Bool {
+  every item in 0..markers.size {
+    chosen = level.representative(item)
+    chosen == item or every other in level.survivors {
+      other == chosen
+        or gap(markers[item], markers[other]) != gap(markers[item], markers[chosen])
+        or wins(markers, chosen, other)
     }
   }
 }
