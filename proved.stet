@@ -67,6 +67,7 @@ pub fn thin_by_any_comparison(markers: [Marker], favored: Comparison, spacings: 
 
 // The claims don't mention `or_equal`, so ties go the same way with > and with >=.
 pub fn thin_by_weight(markers: [Marker], or_equal: Bool, spacings: [Int]) -> Thinning {
+  claim succeeds == are_usable(spacings)
   claim if succeeds {
     every index in 0..result.levels.size { is_fair(markers, result, index) }
   }
@@ -141,6 +142,7 @@ pub fn thin_by_sortable_comparison(
 
 // A spacing that's given twice adds nothing the second time.
 pub fn thin_with_repeats(markers: [Marker], favored: Comparison, spacings: [Int]) -> Thinning {
+  claim succeeds == are_usable(spacings)
   claim if succeeds {
     every index in 1..result.levels.size {
       result.levels[index].spacing != result.levels[index - 1].spacing
