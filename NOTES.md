@@ -3,6 +3,7 @@
 ## Open questions about the spec
 - **Which item is "earlier"?** It's taken to be the one that comes first in the caller's list, and not the one with the lower position. A caller who wants the other meaning can compare positions when importance ties.
 - **Which survivor stands for an item that two are close to?** The nearer one, even if it's less important than the hidden item. At the same distance it's the more important survivor, and then the earlier one.
+- **What if the items can't be sorted by the comparison?** It's accepted, and rules 4 and 5 then don't hold. With `>` on the scores 1, NaN and 9, the 1 hides the 9, however far away the NaN is. Refusing every such comparison would mean comparing every pair of items. The alternative is to take a key for each item, which would put NaNs in a fixed place, but the spec asks for a comparison.
 - **Must the spacings come widest first?** No. They're sorted, so level 0 is always the widest, wherever it stood in the caller's list.
 
 ## Rules that must always hold

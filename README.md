@@ -34,6 +34,8 @@ That prints `launch +2` and `review +0`. demo/main.stet is a longer example, whi
 
 `thin(items, position_of, is_more_important, spacings)` starts with the widest spacing, and keeps each item that has enough room, from the most important down. Each narrower level keeps those survivors and adds more. Of two items that are equally important, the one that's earlier in the list wins, whether you compare with `>` or `>=`.
 
+**The comparison must be one that you could sort by, and `thin` can't tell if it isn't.** Markers are then still spaced and nothing is lost, but the wrong ones may survive, anywhere on the line. One NaN among float scores is enough, since `>` makes it tie with everything. If a score can be NaN, compare with `a.score > b.score or b.score.is_nan()`, which makes those items the least important. Give a missing score a place in the order too.
+
 Items may be of any type, and a position may be any Int. Items and spacings may come in any order. A spacing of 0 shows everything. The call fails with a `SpacingError` if there are no spacings, or if one is negative.
 
 The result refers to an item by its index in your list. Giving a level's method an index that's outside your list panics.

@@ -4,6 +4,7 @@ import random
 import thinning { Thinning, thin }
 
 data Marker { at: Int, weight: Int }
+data Scored { at: Int, score: F64 }
 
 fn gap(a: Marker, b: Marker) -> i128 {
   difference = i128(a.at) - i128(b.at)
@@ -84,6 +85,18 @@ test "it agrees with the model on crowded lines with many ties" {
   })
 
   expect_agreement(markers, List.filled_by(rng.between(1, 5), _ => rng.below(30)))
+}
+
+test "the README's comparison for scores that may be NaN makes those the least important" {
+  var rng = random.new(each(0..20))
+  markers = List.filled_by(60, _ => Marker { at: rng.below(200), weight: rng.below(5) })
+  scored = markers.map(marker => Scored {
+    at: marker.at,
+    score: if marker.weight == 0 { F64.nan() } else { F64(marker.weight) },
+  })
+
+  result = thin(scored, item => item.at, (a, b) => a.score > b.score or b.score.is_nan(), [25, 6])
+  expect_plain_answer(result, markers, [25, 6])
 }
 
 test "a comparison that contradicts itself still leaves every item spaced or represented" {
