@@ -15,6 +15,7 @@
 
 ## Other rules
 - A spacing that's given twice makes two levels, and the second adds nothing.
+- Survivors nest, but their groups don't make a tree. On zooming in, a hidden item may go to a new survivor that was in a neighboring group.
 - An empty list of items isn't an error, and gives empty levels.
 - `hidden_by` of an item that's hidden itself is empty.
 - If several spacings are negative, the error names the first in the caller's list.

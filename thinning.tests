@@ -21,10 +21,22 @@ test "a survivor stays, even where a more important item would now have had its 
   expect thin_pairs(pairs, [10, 5]).levels[1].survivors == [0, 2]
 }
 
+test "a hidden item may go to a new survivor that was in another group at the wider level" {
+  result = thin_pairs([(0, 9), (4, 1), (6, 5), (10, 8)], [10, 4])
+  expect result.levels[0].hidden_by(0) == [1] and result.levels[0].hidden_by(3) == [2]
+  expect result.levels[1].hidden_by(2) == [1]
+}
+
 test "equal importance favors the item that's earlier in the list, wherever it's placed" {
   expect thin_pairs([(1, 7), (2, 7)], [5]).levels[0].survivors == [0]
   expect thin_pairs([(2, 7), (1, 7)], [5]).levels[0].survivors == [0]
   expect thin_pairs([(10, 7), (5, 7), (0, 7)], [10]).levels[0].representative(1) == 0
+}
+
+test "a caller can give ties to the lower position instead" {
+  markers = [2, 1].map(at => Marker { at, weight: 7 })
+  result = thin(markers, marker => marker.at, (a, b) => (a.weight, b.at) > (b.weight, a.at), [5])
+  expect result.levels[0].survivors == [1]
 }
 
 test "ties go the same way when the comparison is >=" {
