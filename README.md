@@ -58,7 +58,7 @@ In `survivors` and in `hidden_by`, items that share a position are in the order 
 
 A representative can be less important than an item that it stands for, because the nearest survivor is chosen, and because a survivor of a wider level never gives up its place.
 
-`thin` sorts the items by importance and by position, and then takes linear time for each level. A million items at twenty spacings took under a second. A level's memory grows only with its survivors, and its methods each do one or two binary searches.
+`thin` sorts the items by importance and by position, and then takes linear time for each level. A million items at twenty spacings took about a second. A level takes about 16 bytes for each of its survivors, so a million items that were visible at all twenty levels took 400 MB in all. A level's methods each do one or two binary searches.
 
 ## What's proved
 
@@ -93,6 +93,7 @@ An index that you give to a level's method is checked, and one outside your list
 
 - Time and memory. test/large.stet thins a million items in four shapes, and fails at about ten times the usual CPU time, or at 256 MB. It also builds a thousand sparse levels in 6 MB, and asks each finest level about every item within a time limit. A smaller slowdown would pass.
 - That each position is read once, and the items are ranked once, however many levels there are.
+- The comparison above for scores that may be NaN.
 - The wording of the error messages, and the demo.
 
 The tests also compare every answer with a plain model of the spec, with both `>` and `>=` (tests/model.tests).
