@@ -1,8 +1,10 @@
 // Builds the nested levels. From here on the caller's items are only indexes, so nothing depends on
 // their type.
 
+part view
+
 import ./level { Level, group_around }
-import ./line { Line, distance }
+import ./line { Line, Point, Run, distance }
 import ./ranking { has_each_item_once }
 import ./selection { add_survivors, gave_way, is_spaced }
 

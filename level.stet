@@ -1,6 +1,6 @@
 // One zoom level: which items are visible, and which hidden items each of them stands for.
 
-import ./line { Line, Point, distance, is_ascending }
+import ./line { Line, Point, Run, distance, is_ascending }
 import ./selection { are_close, is_spaced }
 
 // A survivor and the items that it represents make a group. Each group is a run of neighboring
@@ -13,7 +13,7 @@ pub type Level {
   pub readonly survivors: List<Size>,
   // The first slot of each survivor's group. The group runs up to the start of the next.
   starts: List<Size>,
-  line: Frozen<Line>,
+  internal readonly line: Frozen<Line>,
 }
   claim @starts.size == @survivors.size and (@line.points.size == 0 or @starts.first() == 0)
   claim every survivor in @survivors { survivor < @line.slots.size }
@@ -172,8 +172,24 @@ fn Level.group_of(self, item: Size) -> Size {
   proved require item < @line.slots.size
   claim result < @starts.size and @starts[result] <= @line.slots[item] < @end_of(result)
 
-  slot = @line.slots[item]
+  @group_at(@line.slots[item])
+}
+
+internal fn Level.group_at(self, slot: Size) -> Size {
+  proved require slot < @line.points.size
+  claim result < @starts.size and @starts[result] <= slot < @end_of(result)
+
   @starts.partition_point(start => start <= slot) - 1
+}
+
+// Returns a group's hidden slots that are within a run: those before its survivor, and those after.
+internal fn Level.hidden_runs(self, group: Size, within: Run) -> (Run, Run) {
+  proved require group < @survivors.size
+
+  slot = @line.slots[@survivors[group]]
+  start = max(@starts[group], within.start)
+  end = min(@end_of(group), within.end)
+  (Run { start, end: min(end, slot) }, Run { start: max(start, slot + 1), end })
 }
 
 fn Level.end_of(self, group: Size) -> Size {

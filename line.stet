@@ -8,6 +8,11 @@ import ./ranking { all_items, has_each_item_once, places_in }
 // Rank 0 is the most important, and no two items have the same rank.
 pub data Point { item: Size, position: Int, rank: Size }
 
+// The slots from `start` up to but not including `end`. There are none unless start < end.
+pub data Run { start: Size, end: Size }
+
+pub fn Run.size(self) -> Size { max(@end - @start, 0) }
+
 pub type Line {
   // The point in each slot.
   pub readonly points: List<Point>,
@@ -37,6 +42,14 @@ pub fn Line.new(positions: [Int], order: [Size]) -> Line {
   Line {
     points: items.map(item => Point { item, position: positions[item], rank: ranks[item] }),
     slots: places_in(items),
+  }
+}
+
+// Returns the slots whose positions are from `low` to `high`, both included.
+pub fn Line.slots_between(self, low: Int, high: Int) -> Run {
+  Run {
+    start: @points.partition_point(point => point.position < low),
+    end: @points.partition_point(point => point.position <= high),
   }
 }
 

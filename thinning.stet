@@ -14,6 +14,11 @@ import ./ranking { is_consistent, outranks }
 
 pub type Thinning = layers.Thinning
 pub type Level = zoom_level.Level
+pub type View = layers.View
+pub type ViewMarker = layers.ViewMarker
+pub type Side = layers.Side
+pub type Span = layers.Span
+pub type ViewError = layers.ViewError
 
 pub type SpacingError = no_spacings | negative(Int)
 

@@ -1,7 +1,7 @@
 // Compares the package with a slow, plain reading of the spec, which shares no code with it.
 
 import random
-import thinning { Thinning, thin }
+import thinning { Span, Thinning, View, ViewMarker, thin }
 
 data Marker { at: Int, weight: Int }
 data Scored { at: Int, score: F64 }
@@ -63,6 +63,53 @@ fn expect_plain_answer(result: Thinning, markers: [Marker], spacings: [Int]) {
   }
 }
 
+fn plain_view(markers: [Marker], spacings: [Int], window: Span, room: Int) -> View {
+  widest_first = spacings.sorted().reversed()
+  first_levels = plain_first_levels(markers, widest_first)
+  wide_enough = widest_first.find_last_where(spacing => spacing >= room)
+  level = wide_enough else 0
+
+  along_line = List.filled_by(markers.size, item => Size(item)).sorted_by(item => markers[item].at)
+  survivors = along_line.filter(item => first_levels[item] is some(first) and first <= level)
+  on_screen = along_line.filter(item => window.low <= markers[item].at <= window.high)
+  owners = List.filled_by(markers.size, item => plain_representative(markers, survivors, item))
+  var drawn = List<ViewMarker>()
+  for item in survivors {
+    counted = on_screen.filter(other => other != item and owners[other] == item)
+    if counted.is_empty() and not on_screen.has(item) { continue }
+    position = markers[item].at
+    positions = counted.map(other => markers[other].at)
+    drawn.push(ViewMarker {
+      item,
+      position,
+      side: if on_screen.has(item) {
+        :inside
+      } else if position < window.low {
+        :before
+      } else {
+        :after
+      },
+      count: counted.size,
+      span: if (positions.min(), positions.max()) is (some(low), some(high)) {
+        Span { low, high }
+      } else {
+        none
+      },
+    })
+  }
+
+  View { level, is_cramped: wide_enough is none, markers: drawn }
+}
+
+fn expect_plain_view(markers: [Marker], spacings: [Int], ends: (Int, Int), room: Int) {
+  window = Span { low: min(ends.0, ends.1), high: max(ends.0, ends.1) }
+  expected = plain_view(markers, spacings, window, room)
+  by_more = thin(markers, marker => marker.at, (a, b) => a.weight > b.weight, spacings)
+  by_at_least = thin(markers, marker => marker.at, (a, b) => a.weight >= b.weight, spacings)
+  expect by_more.view(window.low, window.high, room) == expected
+  expect by_at_least.view(window.low, window.high, room) == expected
+}
+
 test "it agrees with the model for any numbers" (
   markers: List<Marker>,
   first: u64,
@@ -113,5 +160,28 @@ test "a comparison that contradicts itself still leaves every item spaced or rep
     }
 
     expect level.survivors.sum(item => 1 + level.hidden_by(item).size) == positions.size
+  }
+}
+
+test "a view agrees with the model for any numbers" (
+  markers: List<Marker>,
+  first: u64,
+  more: List<u64>,
+  ends: (Int, Int),
+  room: u64,
+) {
+  expect_plain_view(markers, ([first] + more).map(bits => Int(bits >> 1)), ends, Int(room >> 1))
+}
+
+test "a view agrees with the model on crowded lines with many ties" {
+  var rng = random.new(each(0..100))
+  markers = List.filled_by(rng.below(80), _ => {
+    Marker { at: rng.between(-60, 60), weight: rng.below(5) }
+  })
+
+  spacings = List.filled_by(rng.between(1, 5), _ => rng.below(30))
+  for _ in 0..20 {
+    ends = (rng.between(-70, 70), rng.between(-70, 70))
+    expect_plain_view(markers, spacings, ends, room: rng.below(32))
   }
 }
