@@ -186,10 +186,27 @@ internal fn Level.group_at(self, slot: Size) -> Size {
 internal fn Level.hidden_runs(self, group: Size, within: Run) -> (Run, Run) {
   proved require group < @survivors.size
 
-  slot = @line.slots[@survivors[group]]
+  slot = @slot_of(group)
   start = max(@starts[group], within.start)
   end = min(@end_of(group), within.end)
   (Run { start, end: min(end, slot) }, Run { start: max(start, slot + 1), end })
+}
+
+// Whether any slot of the run is visible.
+internal fn Level.shows_any(self, run: Run) -> Bool {
+  proved require run.end <= @line.points.size
+
+  if run.size() == 0 { return false }
+  group = @group_at(run.start)
+  next = if @slot_of(group) < run.start { group + 1 } else { group }
+  next < @survivors.size and @slot_of(next) < run.end
+}
+
+// Returns the slot of a group's survivor.
+internal fn Level.slot_of(self, group: Size) -> Size {
+  proved require group < @survivors.size
+
+  @line.slots[@survivors[group]]
 }
 
 fn Level.end_of(self, group: Size) -> Size {

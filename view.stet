@@ -19,6 +19,8 @@ pub data ViewMarker {
   count: Size,
   // Their lowest and highest position, if there are any.
   span: Span?,
+  // The index of the first level at which any of them is visible, or none if none ever is.
+  opens_at: Size?,
 }
 
 // Where a marker is, compared with the window.
@@ -47,25 +49,27 @@ pub fn Thinning.view(self, low: Int, high: Int, room: Int) -> View fails ViewErr
 
   wide_enough = @levels.partition_point(level => level.spacing >= room)
   index = max(wide_enough - 1, 0)
-  View { level: index, is_cramped: wide_enough == 0, markers: markers_in(@levels[index], window) }
+  View { level: index, is_cramped: wide_enough == 0, markers: @markers_in(index, window) }
 }
 
-fn markers_in(level: Level, window: Span) -> List<ViewMarker> {
+fn Thinning.markers_in(self, index: Size, window: Span) -> List<ViewMarker> {
+  level = @levels[index]
   shown = level.line.slots_between(window.low, window.high)
   var markers = List<ViewMarker>()
   if shown.size() == 0 { return markers }
 
   // Each group that has a slot in the window has its survivor there, or a hidden item.
   for group in level.group_at(shown.start)..level.group_at(shown.end - 1) + 1 {
-    markers.push(marker_for(level, group, window, shown))
+    markers.push(@marker_for(index, group, window, shown))
   }
 
   markers
 }
 
 // `shown` is the slots in the window.
-fn marker_for(level: Level, group: Size, window: Span, shown: Run) -> ViewMarker {
-  survivor = level.line.points[level.line.slots[level.survivors[group]]]
+fn Thinning.marker_for(self, index: Size, group: Size, window: Span, shown: Run) -> ViewMarker {
+  level = @levels[index]
+  survivor = level.line.points[level.slot_of(group)]
 
   // The counted items are a run on each side of the survivor.
   (left, right) = level.hidden_runs(group, within: shown)
@@ -75,7 +79,15 @@ fn marker_for(level: Level, group: Size, window: Span, shown: Run) -> ViewMarker
     side: side_of(survivor.position, window),
     count: left.size() + right.size(),
     span: span_of(level.line.points, left, right),
+    opens_at: @first_to_show(left, right),
   }
+}
+
+// Returns the first level that shows a slot of either run. A binary search finds it, since every
+// later level shows that slot too.
+fn Thinning.first_to_show(self, left: Run, right: Run) -> Size? {
+  index = @levels.partition_point(level => not (level.shows_any(left) or level.shows_any(right)))
+  if index < @levels.size { index } else { none }
 }
 
 fn side_of(position: Int, window: Span) -> Side {

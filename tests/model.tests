@@ -95,6 +95,7 @@ fn plain_view(markers: [Marker], spacings: [Int], window: Span, room: Int) -> Vi
       } else {
         none
       },
+      opens_at: counted.filter_map(other => first_levels[other]).min(),
     })
   }
 

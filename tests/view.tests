@@ -13,15 +13,29 @@ fn eight_items() -> Thinning {
 
 // A marker inside the window that counts nothing.
 fn alone(item: Size, position: Int) -> ViewMarker {
-  ViewMarker { item, position, side: :inside, count: 0, span: none }
+  ViewMarker { item, position, side: :inside, count: 0, span: none, opens_at: none }
 }
 
 test "a view uses the last level that has enough room, and describes what each marker hides" {
   view = eight_items().view(0, 40, room: 8)
   expect view.level == 1 and not view.is_cramped
   expect view.markers == [
-    ViewMarker { item: 1, position: 4, side: :inside, count: 3, span: Span { low: 0, high: 12 } },
-    ViewMarker { item: 5, position: 22, side: :inside, count: 2, span: Span { low: 15, high: 22 } },
+    ViewMarker {
+      item: 1,
+      position: 4,
+      side: :inside,
+      count: 3,
+      span: Span { low: 0, high: 12 },
+      opens_at: 2,
+    },
+    ViewMarker {
+      item: 5,
+      position: 22,
+      side: :inside,
+      count: 2,
+      span: Span { low: 15, high: 22 },
+      opens_at: 2,
+    },
     alone(7, 40),
   ]
 }
@@ -30,14 +44,35 @@ test "a survivor outside the window is a marker for its items inside" {
   view = eight_items().view(10, 20, room: 10)
   expect view.level == 1 and not view.is_cramped
   expect view.markers == [
-    ViewMarker { item: 1, position: 4, side: :before, count: 1, span: Span { low: 12, high: 12 } },
-    ViewMarker { item: 5, position: 22, side: :after, count: 1, span: Span { low: 15, high: 15 } },
+    ViewMarker {
+      item: 1,
+      position: 4,
+      side: :before,
+      count: 1,
+      span: Span { low: 12, high: 12 },
+      opens_at: 2,
+    },
+    ViewMarker {
+      item: 5,
+      position: 22,
+      side: :after,
+      count: 1,
+      span: Span { low: 15, high: 15 },
+      opens_at: 2,
+    },
   ]
 }
 
 test "a window includes both its ends, and one with no items has no markers" {
   expect eight_items().view(22, 22, room: 10).markers == [
-    ViewMarker { item: 5, position: 22, side: :inside, count: 1, span: Span { low: 22, high: 22 } },
+    ViewMarker {
+      item: 5,
+      position: 22,
+      side: :inside,
+      count: 1,
+      span: Span { low: 22, high: 22 },
+      opens_at: none,
+    },
   ]
 
   expect eight_items().view(23, 39, room: 10).markers == []
@@ -45,7 +80,14 @@ test "a window includes both its ends, and one with no items has no markers" {
 
 test "a view is cramped only if no level is wide enough" {
   markers: List<ViewMarker> = [
-    ViewMarker { item: 1, position: 4, side: :before, count: 5, span: Span { low: 7, high: 22 } },
+    ViewMarker {
+      item: 1,
+      position: 4,
+      side: :before,
+      count: 5,
+      span: Span { low: 7, high: 22 },
+      opens_at: 1,
+    },
   ]
 
   expect eight_items().view(5, 39, room: 21) == View { level: 0, is_cramped: true, markers }
@@ -61,7 +103,14 @@ test "a window may be the whole of Int's range" {
     alone(2, 7),
     alone(4, 12),
     alone(3, 15),
-    ViewMarker { item: 5, position: 22, side: :inside, count: 1, span: Span { low: 22, high: 22 } },
+    ViewMarker {
+      item: 5,
+      position: 22,
+      side: :inside,
+      count: 1,
+      span: Span { low: 22, high: 22 },
+      opens_at: none,
+    },
     alone(7, 40),
   ]
 }
@@ -82,7 +131,14 @@ test "of two levels with the same spacing, a view uses the later" {
   wide = twins.view(5, 5, room: 1)
   expect wide.level == 1
   expect wide.markers == [
-    ViewMarker { item: 0, position: 5, side: :inside, count: 1, span: Span { low: 5, high: 5 } },
+    ViewMarker {
+      item: 0,
+      position: 5,
+      side: :inside,
+      count: 1,
+      span: Span { low: 5, high: 5 },
+      opens_at: 2,
+    },
   ]
 
   fine = twins.view(5, 5, room: 0)
@@ -92,11 +148,25 @@ test "of two levels with the same spacing, a view uses the later" {
 test "a marker may count an item that's more important than itself" {
   expect thin_pairs([(0, 9), (15, 8), (21, 1)], [20]).view(0, 21, room: 20).markers == [
     alone(0, 0),
-    ViewMarker { item: 2, position: 21, side: :inside, count: 1, span: Span { low: 15, high: 15 } },
+    ViewMarker {
+      item: 2,
+      position: 21,
+      side: :inside,
+      count: 1,
+      span: Span { low: 15, high: 15 },
+      opens_at: none,
+    },
   ]
 }
 
 test "no items give no markers" {
   view = thin_pairs([], [20]).view(0, 21, room: 20)
   expect view == View { level: 0, is_cramped: false, markers: [] }
+}
+
+test "a marker opens by the items in the window, and not by the others that it hides" {
+  timeline = thin_pairs([(0, 9), (2, 1), (8, 5)], [10, 5, 1])
+  expect timeline.view(0, 8, room: 10).markers[0].opens_at == 1
+  expect timeline.view(0, 7, room: 10).markers[0].opens_at == 2
+  expect timeline.view(0, 1, room: 10).markers[0].opens_at is none
 }
