@@ -3,6 +3,7 @@
 
 part view
 
+import ./highlights { best_items }
 import ./level { Level, group_around }
 import ./line { Line, Point, Run, distance }
 import ./ranking { has_each_item_once }

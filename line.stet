@@ -3,6 +3,7 @@
 // An "item" is an index into the caller's list, and a "slot" is an index into this layout. Items
 // that are close together have neighboring slots, so the rest of the package mostly works in slots.
 
+import ./leaders { LeaderTable }
 import ./ranking { all_items, has_each_item_once, places_in }
 
 // Rank 0 is the most important, and no two items have the same rank.
@@ -18,6 +19,7 @@ pub type Line {
   pub readonly points: List<Point>,
   // The slot of each item.
   pub readonly slots: List<Size>,
+  leaders: LeaderTable,
 }
   claim @slots.size == @points.size and is_ascending(@points)
   claim every slot, point in @points { point.item < @slots.size and @slots[point.item] == slot }
@@ -39,10 +41,9 @@ pub fn Line.new(positions: [Int], order: [Size]) -> Line {
   ranks = places_in(order)
   var items = all_items(positions.size)
   items.sort_by_int(item => positions[item])
-  Line {
-    points: items.map(item => Point { item, position: positions[item], rank: ranks[item] }),
-    slots: places_in(items),
-  }
+  points = items.map(item => Point { item, position: positions[item], rank: ranks[item] })
+  leaders = LeaderTable.new(points)
+  Line { points, slots: places_in(items), leaders }
 }
 
 // Returns the slots whose positions are from `low` to `high`, both included.
@@ -51,6 +52,13 @@ pub fn Line.slots_between(self, low: Int, high: Int) -> Run {
     start: @points.partition_point(point => point.position < low),
     end: @points.partition_point(point => point.position <= high),
   }
+}
+
+// Returns the most important slot of a run.
+pub fn Line.leader_of(self, run: Run) -> Size {
+  proved require run.start < run.end <= @points.size
+
+  @leaders.leader(@points, run)
 }
 
 // The result is an i128 because the two ends of Int's range are further apart than an Int can say.

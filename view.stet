@@ -19,6 +19,8 @@ pub data ViewMarker {
   count: Size,
   // Their lowest and highest position, if there are any.
   span: Span?,
+  // The most important of them, best first, up to the number that was asked for.
+  highlights: List<Size>,
   // The index of the first level at which any of them is visible, or none if none ever is.
   opens_at: Size?,
 }
@@ -29,30 +31,35 @@ pub type Side = before | inside | after
 // Both ends are included.
 pub data Span { low: Int, high: Int }
 
-pub type ViewError = reversed_window(Span) | negative_room(Int)
+pub type ViewError = reversed_window(Span) | negative_room(Int) | negative_highlights(Int)
 
 ViewError is Shown {
   fn text(self) -> Text {
     match self {
       :reversed_window(window) => "the window from {window.low} to {window.high} is reversed"
       :negative_room(room) => "the room {room} is negative"
+      :negative_highlights(highlights) => "the number of highlights {highlights} is negative"
     }
   }
 }
 
 // Shows the positions from `low` to `high`, both included, at the finest level that leaves `room`
 // between markers. A survivor outside the window is a marker too if it represents an item inside.
-pub fn Thinning.view(self, low: Int, high: Int, room: Int) -> View fails ViewError {
+// `highlights` is how many of its counted items each marker may name.
+pub fn Thinning.view(self, low: Int, high: Int, room: Int, highlights: Int) -> View
+    fails ViewError {
   window = Span { low, high }
   if low > high { fail :reversed_window(window) }
   if room < 0 { fail :negative_room(room) }
+  if highlights < 0 { fail :negative_highlights(highlights) }
 
   wide_enough = @levels.partition_point(level => level.spacing >= room)
   index = max(wide_enough - 1, 0)
-  View { level: index, is_cramped: wide_enough == 0, markers: @markers_in(index, window) }
+  markers = @markers_in(index, window, highlights)
+  View { level: index, is_cramped: wide_enough == 0, markers }
 }
 
-fn Thinning.markers_in(self, index: Size, window: Span) -> List<ViewMarker> {
+fn Thinning.markers_in(self, index: Size, window: Span, highlights: Int) -> List<ViewMarker> {
   level = @levels[index]
   shown = level.line.slots_between(window.low, window.high)
   var markers = List<ViewMarker>()
@@ -60,14 +67,21 @@ fn Thinning.markers_in(self, index: Size, window: Span) -> List<ViewMarker> {
 
   // Each group that has a slot in the window has its survivor there, or a hidden item.
   for group in level.group_at(shown.start)..level.group_at(shown.end - 1) + 1 {
-    markers.push(@marker_for(index, group, window, shown))
+    markers.push(@marker_for(index, group, window, shown, highlights))
   }
 
   markers
 }
 
 // `shown` is the slots in the window.
-fn Thinning.marker_for(self, index: Size, group: Size, window: Span, shown: Run) -> ViewMarker {
+fn Thinning.marker_for(
+  self,
+  index: Size,
+  group: Size,
+  window: Span,
+  shown: Run,
+  highlights: Int,
+) -> ViewMarker {
   level = @levels[index]
   survivor = level.line.points[level.slot_of(group)]
 
@@ -79,6 +93,7 @@ fn Thinning.marker_for(self, index: Size, group: Size, window: Span, shown: Run)
     side: side_of(survivor.position, window),
     count: left.size() + right.size(),
     span: span_of(level.line.points, left, right),
+    highlights: best_items(level.line, left, right, limit: highlights),
     opens_at: @first_to_show(left, right),
   }
 }

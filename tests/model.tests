@@ -63,7 +63,13 @@ fn expect_plain_answer(result: Thinning, markers: [Marker], spacings: [Int]) {
   }
 }
 
-fn plain_view(markers: [Marker], spacings: [Int], window: Span, room: Int) -> View {
+fn plain_view(
+  markers: [Marker],
+  spacings: [Int],
+  window: Span,
+  room: Int,
+  highlights: Int,
+) -> View {
   widest_first = spacings.sorted().reversed()
   first_levels = plain_first_levels(markers, widest_first)
   wide_enough = widest_first.find_last_where(spacing => spacing >= room)
@@ -95,6 +101,9 @@ fn plain_view(markers: [Marker], spacings: [Int], window: Span, room: Int) -> Vi
       } else {
         none
       },
+      highlights: counted
+        .sorted_by(other => (~markers[other].weight, other))
+        .first_items(highlights),
       opens_at: counted.filter_map(other => first_levels[other]).min(),
     })
   }
@@ -102,13 +111,19 @@ fn plain_view(markers: [Marker], spacings: [Int], window: Span, room: Int) -> Vi
   View { level, is_cramped: wide_enough is none, markers: drawn }
 }
 
-fn expect_plain_view(markers: [Marker], spacings: [Int], ends: (Int, Int), room: Int) {
+fn expect_plain_view(
+  markers: [Marker],
+  spacings: [Int],
+  ends: (Int, Int),
+  room: Int,
+  highlights: Int,
+) {
   window = Span { low: min(ends.0, ends.1), high: max(ends.0, ends.1) }
-  expected = plain_view(markers, spacings, window, room)
+  expected = plain_view(markers, spacings, window, room, highlights)
   by_more = thin(markers, marker => marker.at, (a, b) => a.weight > b.weight, spacings)
   by_at_least = thin(markers, marker => marker.at, (a, b) => a.weight >= b.weight, spacings)
-  expect by_more.view(window.low, window.high, room) == expected
-  expect by_at_least.view(window.low, window.high, room) == expected
+  expect by_more.view(window.low, window.high, room, highlights) == expected
+  expect by_at_least.view(window.low, window.high, room, highlights) == expected
 }
 
 test "it agrees with the model for any numbers" (
@@ -170,8 +185,10 @@ test "a view agrees with the model for any numbers" (
   more: List<u64>,
   ends: (Int, Int),
   room: u64,
+  highlights: u64,
 ) {
-  expect_plain_view(markers, ([first] + more).map(bits => Int(bits >> 1)), ends, Int(room >> 1))
+  spacings = ([first] + more).map(bits => Int(bits >> 1))
+  expect_plain_view(markers, spacings, ends, Int(room >> 1), Int(highlights >> 1))
 }
 
 test "a view agrees with the model on crowded lines with many ties" {
@@ -183,6 +200,15 @@ test "a view agrees with the model on crowded lines with many ties" {
   spacings = List.filled_by(rng.between(1, 5), _ => rng.below(30))
   for _ in 0..20 {
     ends = (rng.between(-70, 70), rng.between(-70, 70))
-    expect_plain_view(markers, spacings, ends, room: rng.below(32))
+    expect_plain_view(markers, spacings, ends, room: rng.below(32), highlights: rng.below(8))
+  }
+}
+
+test "a view agrees with the model when markers count hundreds of items" {
+  var rng = random.new(each(0..10))
+  markers = List.filled_by(1500, _ => Marker { at: rng.below(1000), weight: rng.below(300) })
+  for highlights in [1, 3, 40, 2000] {
+    ends = (rng.below(1000), rng.below(1000))
+    expect_plain_view(markers, [900, 300, 100, 30], ends, room: rng.below(1000), highlights)
   }
 }
