@@ -1,4 +1,5 @@
 import random
+import sim
 
 fn shuffled_points(count: Size, seed: Int) -> List<Point> {
   var ranks = List.filled_by(count, rank => Size(rank)), rng = random.new(seed)
@@ -17,4 +18,10 @@ test "every run's leader is found, whether or not the line ends with a whole blo
       expect leaders.leader(points, Run { start, end: last + 1 }) == expected
     }
   }
+}
+
+// The table is all that's prepared for views, and a thinning keeps at least 40 bytes for each item.
+test "the table for a million items takes less than a quarter of a thinning's memory" {
+  points = List.filled_by(1_000_000, slot => Point { item: slot, position: slot, rank: slot })
+  expect sim.bytes_allocated(() => _ = LeaderTable.new(points)) < 10 * points.size
 }
