@@ -1,6 +1,6 @@
 # thinning
 
-A Stet package for crowded timelines, and anything else that's placed along a line. It keeps the most important items at a minimum spacing, records which survivor stands for each hidden item, and builds nested levels for zooming.
+A Stet package for crowded timelines, and anything else that's placed along a line. It keeps the most important items at a minimum spacing, records which survivor stands for each hidden item, and builds nested levels for zooming. A view then says what to draw on one screen.
 
 Add it to a program with `stet add PATH/TO/THIS/FOLDER local/thinning`, and then:
 
@@ -20,21 +20,22 @@ fn main() {
   // Build the levels once.
   timeline = thinning.thin(events, event => event.day, (a, b) => a.weight > b.weight, [20, 10, 3])
 
-  // At this zoom a marker covers 8 days, so show the finest level that leaves that much room.
-  level = timeline.levels.last_where(level => level.spacing >= 8) else timeline.levels[0]
-  for item in level.survivors {
-    Console.print("{events[item].name} +{level.hidden_count(item)}")
+  // Draw the days from 5 to 20, at a zoom where a marker covers 8 days.
+  view = timeline.view(5, 20, room: 8, highlights: 1)
+  for marker in view.markers {
+    best = marker.highlights.map(item => events[item].name)
+    Console.print("{events[marker.item].name} ({marker.side}) +{marker.count} {best}")
   }
 }
 ```
 
-That prints `launch +2` and `review +0`. demo/main.stet is a longer example, which `stet build demo/main.stet -o tmp/demo && tmp/demo` runs.
+That prints `launch (before) +1 ["patch"]` and `review (inside) +0 []`. The launch is off the screen, but it stands for the patch, which is on it. demo/main.stet is a longer example, which `stet build demo/main.stet -o tmp/demo && tmp/demo` runs.
 
 ## The calls
 
 `thin(items, position_of, is_more_important, spacings)` starts with the widest spacing, and keeps each item that has enough room, from the most important down. Each narrower level keeps those survivors and adds more. Of two items that are equally important, the one that's earlier in the list wins, whether you compare with `>` or `>=`.
 
-**The comparison must be one that you could sort by, and `thin` can't tell if it isn't.** Markers are then still spaced and nothing is lost, but the wrong ones may survive, anywhere on the line. One NaN among float scores is enough, since `>` makes it tie with everything. If a score can be NaN, compare with `a.score > b.score or b.score.is_nan()`, which makes those items the least important. Give a missing score a place in the order too.
+**The comparison must be one that you could sort by, and `thin` can't tell if it isn't.** Markers are then still spaced and nothing is lost, but the wrong ones may survive, anywhere on the line, and a view may highlight the wrong ones. One NaN among float scores is enough, since `>` makes it tie with everything. If a score can be NaN, compare with `a.score > b.score or b.score.is_nan()`, which makes those items the least important. Give a missing score a place in the order too.
 
 Items may be of any type, and a position may be any Int. Items and spacings may come in any order. A spacing of 0 shows everything. The call fails with a `SpacingError` if there are no spacings, or if one is negative.
 
@@ -44,6 +45,7 @@ The result refers to an item by its index in your list. Giving a level's method 
 |-|-|
 | `levels` | A `Level` for each spacing, with the widest first |
 | `first_levels[item]` | The index of the level where the item first appears, or none if it never does |
+| `view(low, high, room, highlights)` | A `View` of one screen, as described below |
 
 | On a `Level` | What it gives |
 |-|-|
@@ -59,6 +61,31 @@ In `survivors` and in `hidden_by`, items that share a position are in the order 
 A representative can be less important than an item that it stands for, because the nearest survivor is chosen, and because a survivor of a wider level never gives up its place.
 
 `thin` sorts the items by importance and by position, and then takes linear time for each level. A million items at twenty spacings took about a second. A level takes about 16 bytes for each of its survivors, so a million items that were visible at all twenty levels took 400 MB in all. A level's methods each do one or two binary searches.
+
+## Drawing a screen
+
+`timeline.view(low, high, room, highlights)` shows the window from `low` to `high`, both included. `room` is the least distance that markers need at this zoom, and `highlights` is how many items each marker may name, which can be 0.
+
+| On the `View` | What it gives |
+|-|-|
+| `level` | The index of the last level whose spacing is at least the room, or 0 if there's none |
+| `is_cramped` | Whether there was none, so that markers may be closer than the room |
+| `markers` | A `ViewMarker` for each survivor that's in the window or represents a hidden item there, in the order of `survivors` |
+
+A marker's *counted items* are the hidden items that it represents and that lie in the window. Its own item is never one of them.
+
+| On a `ViewMarker` | What it gives |
+|-|-|
+| `item`, `position` | The survivor, and where it is |
+| `side` | Whether it's `:before`, `:inside` or `:after` the window |
+| `count` | How many counted items it has |
+| `span` | Their `low` and `high` position, or none if the count is 0 |
+| `highlights` | The most important of them, best first, and the earlier of two that are equal |
+| `opens_at` | The index of the first level at which any of them is visible, or none if none ever is |
+
+The call fails with a `ViewError` if `low` is above `high` (`:reversed_window`), the room is negative (`:negative_room`) or the number of highlights is (`:negative_highlights`), in that order.
+
+A view doesn't go through the items that are hidden or off the screen. It does a few binary searches for each marker, and a few lookups in a table for each highlight. With a million items at twenty spacings, a thousand views of fifty markers with three highlights each took under 0.2 s at every zoom. `thin` builds that table, which takes about 2 MB for a million items.
 
 ## What's proved
 

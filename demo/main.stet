@@ -1,4 +1,4 @@
-// Prints a timeline of early spaceflight at three zoom levels.
+// Prints a timeline of early spaceflight at three zoom levels, and then one screen of it.
 
 import thinning
 
@@ -27,6 +27,31 @@ fn print_level(level: thinning.Level) {
   }
 }
 
+fn print_screen(timeline: thinning.Thinning, first_year: Int, last_year: Int, room: Int) {
+  view = timeline.view(first_year, last_year, room, highlights: 2)
+  spacing = timeline.levels[view.level].spacing
+  cramped = if view.is_cramped { " (cramped)" } else { "" }
+  Console.print("From {first_year} to {last_year}, at least {spacing} years apart{cramped}:")
+  for marker in view.markers {
+    edge = match marker.side {
+      :before => "<"
+      :inside => " "
+      :after => ">"
+    }
+
+    Console.print("{edge} {marker.position} {events[marker.item].name}")
+    span = marker.span else continue
+    best = marker.highlights.map(item => events[item].name).join(", ")
+    opening = if marker.opens_at is some(level) {
+      "opens at {timeline.levels[level].spacing} years apart"
+    } else {
+      "never opens"
+    }
+
+    Console.print("    +{marker.count} from {span.low} to {span.high}, led by {best}; {opening}")
+  }
+}
+
 fn main() {
   timeline = thinning.thin(events, event => event.year, (a, b) => a.fame > b.fame, [8, 4, 2])
   for level in timeline.levels { print_level(level) }
@@ -34,4 +59,6 @@ fn main() {
   for item, first_level in timeline.first_levels {
     if first_level is none { Console.print("{events[item].name} never has room.") }
   }
+
+  print_screen(timeline, 1959, 1976, room: 6)
 }

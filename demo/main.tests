@@ -1,6 +1,6 @@
 import system { FakeLog, FakeStdout }
 
-test "the timeline fills in as the spacing narrows" {
+test "the timeline fills in as the spacing narrows, and a screen shows part of it" {
   var stdout = FakeStdout.new()
   code = with Console = edit stdout, Log = FakeLog.new() { main() }
   expect code == 0
@@ -27,6 +27,13 @@ test "the timeline fills in as the spacing narrows" {
       1981 Columbia
     Apollo 8 never has room.
     Viking 1 never has room.
+    From 1959 to 1976, at least 8 years apart:
+      1961 Vostok 1
+        +1 from 1959 to 1959, led by Luna 2; opens at 2 years apart
+      1969 Apollo 11
+        +3 from 1965 to 1971, led by Apollo 8, Salyut 1; opens at 4 years apart
+    > 1977 Voyager 1
+        +1 from 1976 to 1976, led by Viking 1; never opens
 
     """
 }
