@@ -1,31 +1,103 @@
-// Lists the most important items of two runs, without looking at the rest.
+// Lists the most important slots of two runs, without looking at the rest.
 
-import ./line { Line, Run }
+import ./leaders { leads }
+import ./line { Line, Point, Run }
 
 // A run that's still to be listed, with its most important slot and that slot's rank.
 data Candidate { run: Run, leader: Size, rank: Size }
 
-// Returns up to `limit` items from two runs that don't overlap, with the most important first.
+// Returns up to `limit` slots from two runs, with the most important first.
 //
-// The best item that's left is the leader of one of the runs. Taking it splits that run in two.
-pub fn best_items(line: Line, left: Run, right: Run, limit: Int) -> List<Size> {
-  var items = List<Size>(), candidates = Heap<Candidate>()
+// The best slot that's left is the leader of one of the runs. Taking it splits that run in two.
+pub fn best_slots(line: Line, left: Run, right: Run, limit: Int) -> List<Size> {
+  proved require left.end <= right.start and limit >= 0
+  proved require left.end <= line.points.size and right.end <= line.points.size
+  claim result.size == min(limit, left.size() + right.size())
+  claim are_best_of(line.points, left, right, result)
+
+  var slots = List<Size>(), candidates = Heap<Candidate>()
   offer(line, left, edit candidates)
   offer(line, right, edit candidates)
-  while items.size < limit {
+  while slots.size < limit {
+    invariant slots.size <= limit and is_heap(candidates.items(), is_ahead)
+    invariant slots.size + total_size(candidates.items()) == left.size() + right.size()
+    invariant every candidate in candidates.items() { is_true(line.points, candidate) }
+    invariant are_best_of(line.points, left, right, slots)
+
+    // Each slot that's still to be listed is in one candidate, and no other slot is in any.
+    invariant every slot in 0..line.points.size {
+      holders(candidates.items(), slot)
+        == if (left.has(slot) or right.has(slot)) and not slots.has(slot) { 1 } else { 0 }
+    }
+
+    decreases limit - slots.size
+
+    spec waiting = candidates.items()
     best = candidates.pop(is_ahead) else break
-    items.push(line.points[best.leader].item)
+    prove holders(waiting, best.leader) > 0
+    prove every slot in 0..line.points.size {
+      holders(waiting, slot)
+        == holders(candidates.items(), slot) + if best.run.has(slot) { 1 } else { 0 }
+    }
+
+    prove every slot in 0..line.points.size {
+      holders(waiting, slot) == 0 or best.rank <= line.points[slot].rank
+    }
+
+    prove every slot in 0..line.points.size {
+      slot == best.leader or line.points[slot].rank != best.rank
+    }
+
+    slots.push(best.leader)
     offer(line, Run { start: best.run.start, end: best.leader }, edit candidates)
     offer(line, Run { start: best.leader + 1, end: best.run.end }, edit candidates)
   }
 
-  items
+  slots
 }
 
 fn offer(line: Line, run: Run, edit candidates: Heap<Candidate>) {
+  proved require run.end <= line.points.size and is_heap(candidates.items(), is_ahead)
+  proved require every candidate in candidates.items() { is_true(line.points, candidate) }
+  claim is_heap(candidates.items(), is_ahead)
+  claim every candidate in candidates.items() { is_true(line.points, candidate) }
+  claim total_size(candidates.items()) == total_size((old candidates).items()) + run.size()
+  claim every slot in 0..line.points.size {
+    holders(candidates.items(), slot)
+      == holders((old candidates).items(), slot) + if run.has(slot) { 1 } else { 0 }
+  }
+
   if run.size() == 0 { return }
   leader = line.leader_of(run)
   candidates.push(Candidate { run, leader, rank: line.points[leader].rank }, is_ahead)
 }
 
 fn is_ahead(a: Candidate, b: Candidate) -> Bool { a.rank < b.rank }
+
+// The rest are definitions for the claims, and are never compiled.
+
+// Whether the slots are from the two runs, best first, and are better than all that were left out.
+pub spec fn are_best_of(points: [Point], left: Run, right: Run, slots: [Size]) -> Bool {
+  (every slot in slots { slot < points.size and (left.has(slot) or right.has(slot)) })
+    and (every later in 0..slots.size {
+      every place in 0..later { points[slots[place]].rank < points[slots[later]].rank }
+    })
+    and every other in 0..points.size {
+      if (left.has(other) or right.has(other)) and not slots.has(other) {
+        every slot in slots { points[slot].rank < points[other].rank }
+      }
+    }
+}
+
+spec fn is_true(points: [Point], candidate: Candidate) -> Bool {
+  leads(points, candidate.run.start, candidate.run.end, candidate.leader)
+    and candidate.rank == points[candidate.leader].rank
+}
+
+spec fn total_size(candidates: [Candidate]) -> Int {
+  candidates.sum(candidate => candidate.run.end - candidate.run.start)
+}
+
+spec fn holders(candidates: [Candidate], slot: Int) -> Int {
+  candidates.count(candidate => candidate.run.has(slot))
+}

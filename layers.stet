@@ -3,7 +3,7 @@
 
 part view
 
-import ./highlights { best_items }
+import ./highlights { are_best_of, best_slots }
 import ./level { Level, group_around }
 import ./line { Line, Point, Run, distance }
 import ./ranking { has_each_item_once }
@@ -15,6 +15,10 @@ pub type Thinning {
   // For each item, the index of the level where it first appears, or none if it never does.
   pub readonly first_levels: List<Size?>,
 }
+  claim @levels.size > 0 and every level in @levels { level.is_on(@levels[0].line) }
+  claim every finer in 0..@levels.size {
+    every wider in 0..finer { @levels[wider].spacing >= @levels[finer].spacing }
+  }
   claim every level in @levels { level.item_count() == @first_levels.size }
   claim every first_level in @first_levels {
     if first_level is some(index) { index < @levels.size }
@@ -30,7 +34,7 @@ pub type Thinning {
 // widest down.
 pub fn build_levels(positions: [Int], order: [Size], spacings: [Int]) -> Thinning {
   proved require order.size == positions.size and has_each_item_once(order)
-  proved require spacings.sorted((a, b) => a > b)
+  proved require spacings.size > 0 and spacings.sorted((a, b) => a > b)
   claim result.first_levels.size == positions.size and result.levels.size == spacings.size
   claim every index, level in result.levels {
     level.spacing == spacings[index] and level.is_of(positions, order)

@@ -15,9 +15,14 @@ data Row { width: Size, leaders: List<Size> }
 pub type LeaderTable { rows: List<Row> }
 
 pub fn LeaderTable.new(points: [Point]) -> LeaderTable {
+  claim result.is_of(points)
+
   blocks = points.size / block_size
   var rows = List<Row>(), row = first_row(points)
   while row.width * 2 <= blocks {
+    invariant are_rows_of(points, rows + [row])
+    decreases blocks + 1 - row.width
+
     wider = widen(points, row)
     rows.push(replace(edit row, wider))
   }
@@ -27,8 +32,12 @@ pub fn LeaderTable.new(points: [Point]) -> LeaderTable {
 }
 
 fn first_row(points: [Point]) -> Row {
+  claim result.width == 1 and is_row_of(points, result)
+
   var leaders = List<Size>()
   for block in 0..points.size / block_size {
+    invariant leaders.size == block and lead_blocks(points, 1, leaders)
+
     leaders.push(search(points, block * block_size, (block + 1) * block_size))
   }
 
@@ -36,17 +45,23 @@ fn first_row(points: [Point]) -> Row {
 }
 
 fn widen(points: [Point], row: Row) -> Row {
+  proved require is_row_of(points, row) and row.width * 2 <= points.size / block_size
+  claim result.width == row.width * 2 and is_row_of(points, result)
+
   var leaders = List<Size>()
   for block in 0..row.leaders.size - row.width {
+    invariant leaders.size == block and lead_blocks(points, row.width * 2, leaders)
+
     leaders.push(better(points, row.leaders[block], row.leaders[block + row.width]))
   }
 
   Row { width: row.width * 2, leaders }
 }
 
-// Returns the most important slot of a run. The points are the ones that the table was built from.
+// Returns the most important slot of a run.
 pub fn LeaderTable.leader(self, points: [Point], run: Run) -> Size {
-  proved require run.start < run.end <= points.size
+  proved require run.start < run.end <= points.size and @is_of(points)
+  claim leads(points, run.start, run.end, result)
 
   // The blocks from `first` up to `end` are wholly in the run.
   first = run.start.ceil_div(block_size)
@@ -68,9 +83,15 @@ pub fn LeaderTable.leader(self, points: [Point], run: Run) -> Size {
 
 fn search(points: [Point], start: Size, end: Size) -> Size {
   proved require start < end <= points.size
+  claim leads(points, start, end, result)
 
   var leader = start
-  for slot in start + 1..end { leader = better(points, leader, slot) }
+  for slot in start + 1..end {
+    invariant leads(points, start, slot, leader)
+
+    leader = better(points, leader, slot)
+  }
+
   leader
 }
 
@@ -78,4 +99,36 @@ fn better(points: [Point], a: Size, b: Size) -> Size {
   proved require a < points.size and b < points.size
 
   if points[b].rank < points[a].rank { b } else { a }
+}
+
+// The rest are definitions for the claims, and are never compiled.
+
+// Whether a slot is the most important of those from `start` up to `end`.
+pub spec fn leads(points: [Point], start: Int, end: Int, slot: Int) -> Bool {
+  0 <= start <= slot < end <= points.size
+    and every other in start..end { points[slot].rank <= points[other].rank }
+}
+
+pub spec fn LeaderTable.is_of(self, points: [Point]) -> Bool {
+  opaque
+  are_rows_of(points, @rows) and @rows[@rows.size - 1].width * 2 > points.size / block_size
+}
+
+spec fn are_rows_of(points: [Point], rows: [Row]) -> Bool {
+  rows.size > 0
+    and rows[0].width == 1
+    and (every index in 1..rows.size { rows[index].width == rows[index - 1].width * 2 })
+    and every row in rows { is_row_of(points, row) }
+}
+
+spec fn is_row_of(points: [Point], row: Row) -> Bool {
+  row.width > 0
+    and row.leaders.size + row.width == points.size / block_size + 1
+    and lead_blocks(points, row.width, row.leaders)
+}
+
+spec fn lead_blocks(points: [Point], width: Int, leaders: [Size]) -> Bool {
+  every block, leader in leaders {
+    leads(points, block * block_size, (block + width) * block_size, leader)
+  }
 }

@@ -175,26 +175,68 @@ fn Level.group_of(self, item: Size) -> Size {
   @group_at(@line.slots[item])
 }
 
-internal fn Level.group_at(self, slot: Size) -> Size {
+fn Level.group_at(self, slot: Size) -> Size {
   proved require slot < @line.points.size
   claim result < @starts.size and @starts[result] <= slot < @end_of(result)
 
   @starts.partition_point(start => start <= slot) - 1
 }
 
+// Returns the groups that have a slot in a run that isn't empty: the first, and one past the last.
+internal fn Level.groups_in(self, run: Run) -> (Size, Size) {
+  proved require run.start < run.end <= @line.points.size
+  claim result.0 < result.1 <= @survivors.size
+  claim every item, slot in @line.slots {
+    if run.has(slot) {
+      any group in result.0..result.1 { @survivors[group] == @representative(item) }
+    }
+  }
+
+  claim every group in result.0..result.1 {
+    any item in 0..@item_count() {
+      run.has(@line.slots[item]) and @representative(item) == @survivors[group]
+    }
+  }
+
+  first = @group_at(run.start)
+  last = @group_at(run.end - 1)
+  prove every group in first..last + 1 {
+    slot = max(run.start, @starts[group])
+    run.has(slot) and @representative(@line.points[slot].item) == @survivors[group]
+  }
+
+  (first, last + 1)
+}
+
 // Returns a group's hidden slots that are within a run: those before its survivor, and those after.
 internal fn Level.hidden_runs(self, group: Size, within: Run) -> (Run, Run) {
   proved require group < @survivors.size
 
+  spec survivor = @survivors[group]
+
+  claim result.0.end <= result.1.start
+  claim result.0.end <= @item_count() and result.1.end <= @item_count()
+  claim every item, slot in @line.slots {
+    (result.0.has(slot) or result.1.has(slot))
+      == (within.has(slot) and item != survivor and @representative(item) == survivor)
+  }
+
+  claim result.0.size() + result.1.size()
+    == @hidden_by(survivor).count(item => within.has(@line.slots[item]))
+
   slot = @slot_of(group)
+  prove @group_of(survivor) == group
+  prove @hidden_by(survivor).size == @end_of(group) - @starts[group] - 1
   start = max(@starts[group], within.start)
   end = min(@end_of(group), within.end)
+  proof count_within(@hidden_by(survivor), @line.slots, @starts[group], slot, within)
   (Run { start, end: min(end, slot) }, Run { start: max(start, slot + 1), end })
 }
 
 // Whether any slot of the run is visible.
 internal fn Level.shows_any(self, run: Run) -> Bool {
   proved require run.end <= @line.points.size
+  claim result == any survivor in @survivors { run.has(@line.slots[survivor]) }
 
   if run.size() == 0 { return false }
   group = @group_at(run.start)
@@ -247,5 +289,22 @@ pub spec fn suits_better(hidden: Point, a: Point, b: Point) -> Bool {
 spec fn is_boundary(points: [Point], left: Int, start: Int, right: Int) -> Bool {
   every slot in left + 1..right {
     (slot >= start) == suits_better(points[slot], points[right], points[left])
+  }
+}
+
+// Counts the items that are within a run, if their slots go up from `start` and skip only `gap`.
+proof fn count_within(items: [Size], slots: [Size], start: Int, gap: Int, within: Run) {
+  require start <= gap and every place, item in items {
+    item < slots.size and slots[item] == start + place + if start + place < gap { 0 } else { 1 }
+  }
+
+  spec low = max(start, within.start)
+  spec high = min(start + items.size + if start + items.size < gap { 0 } else { 1 }, within.end)
+
+  claim items.count(item => within.has(slots[item]))
+    == max(min(high, gap) - low, 0) + max(high - max(low, gap + 1), 0)
+
+  if items.size > 0 {
+    count_within(items[..items.size - 1], slots, start, gap, within)
   }
 }

@@ -3,7 +3,7 @@
 // An "item" is an index into the caller's list, and a "slot" is an index into this layout. Items
 // that are close together have neighboring slots, so the rest of the package mostly works in slots.
 
-import ./leaders { LeaderTable }
+import ./leaders { LeaderTable, leads }
 import ./ranking { all_items, has_each_item_once, places_in }
 
 // Rank 0 is the most important, and no two items have the same rank.
@@ -30,6 +30,7 @@ pub type Line {
       @points[left].position < @points[right].position or @points[left].item < @points[right].item
     }
   }
+  claim @leaders.is_of(@points) and has_distinct_ranks(@points)
 
 // Takes each item's position, and all the items from the most important down.
 pub fn Line.new(positions: [Int], order: [Size]) -> Line {
@@ -48,6 +49,9 @@ pub fn Line.new(positions: [Int], order: [Size]) -> Line {
 
 // Returns the slots whose positions are from `low` to `high`, both included.
 pub fn Line.slots_between(self, low: Int, high: Int) -> Run {
+  claim result.start <= @points.size and result.end <= @points.size
+  claim every slot, point in @points { result.has(slot) == (low <= point.position <= high) }
+
   Run {
     start: @points.partition_point(point => point.position < low),
     end: @points.partition_point(point => point.position <= high),
@@ -57,6 +61,7 @@ pub fn Line.slots_between(self, low: Int, high: Int) -> Run {
 // Returns the most important slot of a run.
 pub fn Line.leader_of(self, run: Run) -> Size {
   proved require run.start < run.end <= @points.size
+  claim leads(@points, run.start, run.end, result)
 
   @leaders.leader(@points, run)
 }
@@ -68,10 +73,19 @@ pub fn Point.distance_to(self, other: Point) -> i128 {
   i128(max(@position, other.position)) - i128(min(@position, other.position))
 }
 
+pub spec fn Run.has(self, slot: Int) -> Bool { @start <= slot < @end }
+
 pub spec fn distance(a: Int, b: Int) -> Int { max(a - b, b - a) }
 
 pub spec fn is_ascending(points: [Point]) -> Bool {
   every right in 0..points.size {
     every left in 0..right { points[left].position <= points[right].position }
+  }
+}
+
+pub spec fn has_distinct_ranks(points: [Point]) -> Bool {
+  opaque
+  every right in 0..points.size {
+    every left in 0..right { points[left].rank != points[right].rank }
   }
 }

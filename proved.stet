@@ -158,6 +158,8 @@ pub fn thin_with_repeats(markers: [Marker], favored: Comparison, spacings: [Int]
       built.levels[index].spacing != built.levels[index - 1].spacing
         or built.first_levels[item] != index
     }
+  } by {
+    prove built.levels[index].survivors.has(built.levels[index - 1].representative(item))
   }
 
   built
