@@ -1,8 +1,8 @@
 // The rules in NOTES.md, stated as a caller sees them. This file is only here for its proofs. Its
 // claims use their own definitions, so that a slip in one of the package's can't hide.
 
-import ./layers { hides_only_for_cause }
-import ./thinning { Level, Thinning, thin }
+import ./layers { has_true_highlights, hides_only_for_cause }
+import ./thinning { Level, Span, Thinning, View, ViewMarker, thin }
 
 pub data Marker { id: Int, at: Int, weight: Int }
 
@@ -179,6 +179,162 @@ pub fn look_up(level: Level, item: Size) -> (Size, Bool, List<Size>, Size) {
   )
 }
 
+// Any request gets a view or an error.
+pub fn request(timeline: Thinning, low: Int, high: Int, room: Int, highlights: Int) -> View {
+  claim never panics
+  claim terminates
+  claim succeeds == (low <= high and room >= 0 and highlights >= 0)
+
+  timeline.view(low, high, room, highlights)
+}
+
+// Draws a screen, and then another at the same room.
+pub fn pan(
+  markers: [Marker],
+  favored: Comparison,
+  spacings: [Int],
+  from: Span,
+  to: Span,
+  room: Size,
+  highlights: (Size, Size),
+) -> (Thinning, View, View) {
+  claim succeeds == (are_usable(spacings) and from.low <= from.high and to.low <= to.high)
+  claim if succeeds {
+    (timeline, first, second) = result
+    accounts_for(markers, timeline.levels[first.level], from, first.markers)
+      and accounts_for(markers, timeline.levels[second.level], to, second.markers)
+  }
+
+  // An item that's on both screens has the same marker on both.
+  claim if succeeds {
+    (timeline, first, second) = result
+    every item in 0..markers.size {
+      every a in first.markers {
+        every b in second.markers {
+          if stands_for(timeline.levels[first.level], a, item)
+              and stands_for(timeline.levels[second.level], b, item) {
+            a.item == b.item
+          }
+        }
+      }
+    }
+  }
+
+  // Unless the view says that it's cramped, its markers have the room that was asked for.
+  claim if succeeds {
+    (_, first, _) = result
+    first.is_cramped or every right in 0..first.markers.size {
+      every left in 0..right {
+        first.markers[right].position - first.markers[left].position >= room
+      }
+    }
+  }
+
+  timeline = thin(markers, marker => marker.at, (a, b) => favored.has((a.id, b.id)), spacings)
+  first = view_of(markers, timeline, from, room, highlights.0)
+  second = view_of(markers, timeline, to, room, highlights.1)
+  prove first.level == second.level
+  (timeline, first, second)
+}
+
+fn view_of(
+  markers: [Marker],
+  timeline: Thinning,
+  window: Span,
+  room: Size,
+  highlights: Size,
+) -> View {
+  proved require every level in timeline.levels {
+    level.item_count() == markers.size
+      and every item, marker in markers { level.position(item) == marker.at }
+  }
+
+  claim succeeds == (window.low <= window.high)
+  claim if succeeds {
+    result.level < timeline.levels.size
+      and (result.level == 0 or timeline.levels[result.level].spacing >= room)
+      and every finer in result.level + 1..timeline.levels.size {
+        timeline.levels[finer].spacing < room
+      }
+  }
+
+  claim if succeeds {
+    accounts_for(markers, timeline.levels[result.level], window, result.markers)
+  }
+
+  claim if succeeds {
+    result.is_cramped or every right in 0..result.markers.size {
+      every left in 0..right {
+        result.markers[right].position - result.markers[left].position >= room
+      }
+    }
+  }
+
+  view = timeline.view(window.low, window.high, room, highlights)
+  spec level = timeline.levels[view.level]
+  prove every shown in view.markers {
+    level.survivors.has(shown.item)
+      and shown.position == markers[shown.item].at
+      and (shown.side == :inside) == is_within(markers[shown.item], window)
+  }
+
+  prove every shown in view.markers {
+    shown.count == level.hidden_by(shown.item).count(item => is_within(markers[item], window))
+  }
+
+  prove every right in 0..view.markers.size {
+    every left in 0..right {
+      view.markers[left].item != view.markers[right].item
+        and view.markers[left].position <= view.markers[right].position
+    }
+  }
+
+  view
+}
+
+// The comparison is any that the markers can be sorted by, as in thin_by_sortable_comparison.
+pub fn highlight(
+  markers: [Marker],
+  favored: Comparison,
+  spacings: [Int],
+  window: Span,
+  room: Size,
+  highlights: Size,
+) -> (Thinning, View) {
+  proved require every a in markers {
+    every b in markers {
+      (favored.has((a.id, b.id)) and not favored.has((b.id, a.id))) == (a.weight > b.weight)
+    }
+  }
+
+  claim succeeds == (are_usable(spacings) and window.low <= window.high)
+  claim if succeeds {
+    (timeline, view) = result
+    every shown in view.markers {
+      shown.highlights.size == min(highlights, shown.count)
+        and highlights_the_best(markers, timeline.levels[view.level], window, shown)
+    }
+  }
+
+  timeline = thin(markers, marker => marker.at, (a, b) => favored.has((a.id, b.id)), spacings)
+  view = timeline.view(window.low, window.high, room, highlights)
+  spec level = timeline.levels[view.level]
+  prove every a in 0..markers.size {
+    every b in 0..markers.size {
+      (level.point(a).rank < level.point(b).rank) == wins(markers, a, b)
+    }
+  }
+
+  prove every shown in view.markers {
+    shown.highlights.size == min(highlights, shown.count)
+      and highlights_the_best(markers, level, window, shown)
+  } by {
+    ranks_give_the_best(markers, level, window, highlights, shown)
+  }
+
+  (timeline, view)
+}
+
 spec fn are_usable(spacings: [Int]) -> Bool {
   spacings.size > 0 and spacings.all(spacing => spacing >= 0)
 }
@@ -253,6 +409,75 @@ spec fn has_true_first_levels(markers: [Marker], thinning: Thinning) -> Bool {
       every level in thinning.levels { not level.survivors.has(item) }
     }
   }
+}
+
+spec fn is_within(marker: Marker, window: Span) -> Bool { window.low <= marker.at <= window.high }
+
+spec fn stands_for(level: Level, shown: ViewMarker, item: Int) -> Bool {
+  shown.item == item or level.hidden_by(shown.item).has(item)
+}
+
+// Whether each item in the window has exactly one marker, and markers count only what's in it.
+spec fn accounts_for(markers: [Marker], level: Level, window: Span, screen: [ViewMarker]) -> Bool {
+  opaque
+  (every shown in screen {
+    level.survivors.has(shown.item)
+      and (shown.side == :inside) == is_within(markers[shown.item], window)
+      and shown.count == level.hidden_by(shown.item).count(item => is_within(markers[item], window))
+  })
+    and (every item, marker in markers {
+      if is_within(marker, window) {
+        any shown in screen { stands_for(level, shown, item) }
+      }
+    })
+    and every item in 0..markers.size {
+      every right in 0..screen.size {
+        every left in 0..right {
+          not (stands_for(level, screen[left], item) and stands_for(level, screen[right], item))
+        }
+      }
+    }
+}
+
+// Whether each highlight is a counted item, and beats every counted item that isn't listed first.
+spec fn highlights_the_best(
+  markers: [Marker],
+  level: Level,
+  window: Span,
+  shown: ViewMarker,
+) -> Bool {
+  opaque
+  hidden = level.hidden_by(shown.item)
+  every place, best in shown.highlights {
+    hidden.has(best)
+      and is_within(markers[best], window)
+      and not shown.highlights[..place].has(best)
+      and every other in hidden {
+        not is_within(markers[other], window)
+          or shown.highlights[..place + 1].has(other)
+          or wins(markers, best, other)
+      }
+  }
+}
+
+proof fn ranks_give_the_best(
+  markers: [Marker],
+  level: Level,
+  window: Span,
+  limit: Int,
+  shown: ViewMarker,
+) {
+  require level.item_count() == markers.size and shown.item < markers.size
+  require every item in 0..markers.size { level.position(item) == markers[item].at }
+  require every a in 0..markers.size {
+    every b in 0..markers.size {
+      (level.point(a).rank < level.point(b).rank) == wins(markers, a, b)
+    }
+  }
+
+  require has_true_highlights(level, window, limit, shown)
+  claim shown.highlights.size == min(limit, shown.count)
+  claim highlights_the_best(markers, level, window, shown)
 }
 
 proof fn cause_is_fair(markers: [Marker], thinning: Thinning, index: Int) {
