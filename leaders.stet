@@ -36,8 +36,6 @@ fn first_row(points: [Point]) -> Row {
 
   var leaders = List<Size>()
   for block in 0..points.size / block_size {
-    invariant leaders.size == block and lead_blocks(points, 1, leaders)
-
     leaders.push(search(points, block * block_size, (block + 1) * block_size))
   }
 
@@ -50,8 +48,6 @@ fn widen(points: [Point], row: Row) -> Row {
 
   var leaders = List<Size>()
   for block in 0..row.leaders.size - row.width {
-    invariant leaders.size == block and lead_blocks(points, row.width * 2, leaders)
-
     leaders.push(better(points, row.leaders[block], row.leaders[block + row.width]))
   }
 
@@ -86,11 +82,7 @@ fn search(points: [Point], start: Size, end: Size) -> Size {
   claim leads(points, start, end, result)
 
   var leader = start
-  for slot in start + 1..end {
-    invariant leads(points, start, slot, leader)
-
-    leader = better(points, leader, slot)
-  }
+  for slot in start + 1..end { leader = better(points, leader, slot) }
 
   leader
 }

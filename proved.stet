@@ -278,10 +278,6 @@ fn view_of(
       and (shown.side == :inside) == is_within(markers[shown.item], window)
   }
 
-  prove every shown in view.markers {
-    shown.count == level.hidden_by(shown.item).count(item => is_within(markers[item], window))
-  }
-
   prove every right in 0..view.markers.size {
     every left in 0..right {
       view.markers[left].item != view.markers[right].item

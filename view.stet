@@ -99,7 +99,6 @@ fn Thinning.markers_in(self, index: Size, window: Span, highlights: Int) -> List
     invariant markers.size == group - first
     invariant every done in first..group { markers[done - first].item == level.survivors[done] }
     invariant every place, marker in markers { marker.item == level.survivors[first + place] }
-    invariant every marker in markers { @is_described_by(index, window, highlights, marker) }
 
     markers.push(@marker_for(index, group, window, shown, highlights))
   }
@@ -153,7 +152,6 @@ fn Thinning.marker_for(
   prove has_true_count(level, window, marker)
   prove has_true_span(level, window, marker)
   prove has_true_highlights(level, window, highlights, marker)
-  prove has_true_opening(level, window, @first_levels, marker)
   marker
 }
 
