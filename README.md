@@ -85,7 +85,7 @@ A marker's *counted items* are the hidden items that it represents and that lie 
 
 The call fails with a `ViewError` if `low` is above `high` (`:reversed_window`), the room is negative (`:negative_room`) or the number of highlights is (`:negative_highlights`), in that order.
 
-A view doesn't go through the items that are hidden or off the screen. It does a few binary searches for each marker, and a few lookups in a table for each highlight. With a million items at twenty spacings, a thousand views of fifty markers with three highlights each took under 0.2 s at every zoom. `thin` builds that table, which takes about 2 MB for a million items.
+A view doesn't go through the items that are hidden or off the screen. It does a few binary searches for each marker, and a few lookups in a table for each highlight. With a million items at twenty spacings, a thousand views of fifty markers with three highlights each took about 0.2 s at the slowest zoom. `thin` builds that table. For a million items it raised the peak memory by up to 7 MB, or about a tenth, and added too little time to tell from noise.
 
 ## What's proved
 
@@ -98,17 +98,23 @@ For any positions, any spacings and any comparison, even one that contradicts it
 - There's one level for each spacing, widest first. A spacing of 0 shows everything, and a repeated one adds nothing.
 - `thin` fails only for missing or negative spacings, and its error says which, naming the first negative one.
 - `thin` ends and doesn't panic, if the same is true of your two functions and memory doesn't run out. So do a level's methods, for any index in your list. The package says `must not panic`, which `stet add` checks for you.
+- A screen accounts for everything on it: each item in the window is a marker or is counted under exactly one, and no item outside the window is counted.
+- Panning never reshuffles the screen: at the same room, an item that's in two windows has the same marker in both.
+- A view's level and markers, and each marker's position, side, count, span and opening level, are as described above. Unless it's cramped, its markers are at least the room apart.
+- A marker has as many highlights as were asked for, or all of its counted items if there are fewer. They're all counted items, and none is repeated.
+- `view` ends and doesn't panic for any request, if memory doesn't run out. It fails only for the three reasons above, and its error is for the first that applies.
 
 For any comparison that the items can be sorted by, with ties going to the earlier item whether you write `>` or `>=`:
 
 - An item is hidden only if it's too close to a survivor that's more important, or equally important and earlier, or that was visible at a wider level.
 - A hidden item that's as near to two survivors goes to the more important one, and then to the earlier.
+- A marker's highlights are its most important counted items, best first.
 
 ### Where the proofs stop
 
 They assume that your two functions have no side effects, and that the standard library, such as its sorts and its binary search, does what it claims. They're checked for the item type in proved.stet, and all that comes after reading the positions and ranking the items is the same code for every type.
 
-proved.stet states the main rules again from a caller's side, with definitions of its own. It states the two rules on importance for whole-number weights with `>` and with `>=`, and for any other comparison that puts the items in the order of some weights.
+proved.stet states the main rules again from a caller's side, with definitions of its own. It states the rules on importance for any comparison that puts the items in the order of some weights, and the first two for whole-number weights with `>` and with `>=` as well.
 
 A build keeps some of the package's index checks although they're proved never to fail, so your release's report may still count them as places that can panic.
 
@@ -119,8 +125,9 @@ An index that you give to a level's method is checked, and one outside your list
 ### What's only tested
 
 - Time and memory. test/large.stet thins a million items in four shapes, and fails at about ten times the usual CPU time, or at 256 MB. It also builds a thousand sparse levels in 6 MB, and asks each finest level about every item within a time limit. A smaller slowdown would pass.
+- The cost of views. test/views.stet draws a thousand screens at each of twenty zooms, for a million items in three shapes, and fails if any thousand take a second of CPU time. leaders.tests limits the table's memory. The time to build the table was only measured by hand.
 - That each position is read once, and the items are ranked once, however many levels there are.
 - The comparison above for scores that may be NaN.
-- The wording of the error messages, and the demo.
+- The wording of the error messages, the numbers in a `ViewError`, and the demo.
 
-The tests also compare every answer with a plain model of the spec, with both `>` and `>=` (tests/model.tests).
+The tests also compare every answer with a plain model of the spec and of views, with both `>` and `>=` (tests/model.tests).

@@ -1,5 +1,6 @@
 // Keeps the most important items along a line at a minimum spacing, records which survivor stands
-// for each hidden item, and builds nested levels for zooming.
+// for each hidden item, and builds nested levels for zooming. `Thinning.view` says what to draw on
+// one screen.
 //
 // The result refers to an item by its index in the list that was given to `thin`.
 
