@@ -237,6 +237,7 @@ pub fn pan(
   (timeline, first, second)
 }
 
+// What `pan` needs to know about each of its screens.
 fn view_of(
   markers: [Marker],
   timeline: Thinning,

@@ -173,6 +173,8 @@ fn Thinning.first_to_show(self, left: Run, right: Run) -> Size? {
   }
 
   index = @levels.partition_point(level => not (level.shows_any(left) or level.shows_any(right)))
+
+  // No slot of the runs has appeared before that level, and one has at it.
   prove index == 0 or every item in 0..slots.size {
     if left.has(slots[item]) or right.has(slots[item]) {
       not @levels[index - 1].survivors.has(item)
