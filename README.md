@@ -127,6 +127,7 @@ An index that you give to a level's method is checked, and one outside your list
 - Time and memory. test/large.stet thins a million items in four shapes, and fails at about ten times the usual CPU time, or at 256 MB. It also builds a thousand sparse levels in 6 MB, and asks each finest level about every item within a time limit. A smaller slowdown would pass.
 - The cost of views. test/views.stet draws a thousand screens at each of twenty zooms, for a million items in three shapes, and fails if any thousand take a second of CPU time. leaders.tests limits the table's memory. The time to build the table was only measured by hand.
 - That each position is read once, and the items are ranked once, however many levels there are.
+- That a program which says `must not panic` and `must terminate` can draw a view and be released. slow/importer.sh tries it, and takes too long for the gate.
 - The comparison above for scores that may be NaN.
 - The wording of the error messages, the numbers in a `ViewError`, and the demo.
 

@@ -19,7 +19,7 @@ pub fn best_slots(line: Line, left: Run, right: Run, limit: Int) -> List<Size> {
   offer(line, left, edit candidates)
   offer(line, right, edit candidates)
   while slots.size < limit {
-    invariant slots.size <= limit and is_heap(candidates.items(), is_ahead)
+    invariant slots.size <= limit and is_heap_by_rank(candidates.items())
     invariant slots.size + total_size(candidates.items()) == left.size() + right.size()
     invariant every candidate in candidates.items() { is_true(line.points, candidate) }
     invariant are_best_of(line.points, left, right, slots)
@@ -33,7 +33,7 @@ pub fn best_slots(line: Line, left: Run, right: Run, limit: Int) -> List<Size> {
     decreases limit - slots.size
 
     spec waiting = candidates.items()
-    best = candidates.pop(is_ahead) else break
+    best = candidates.pop((a, b) => a.rank < b.rank) else break
     prove holders(waiting, best.leader) > 0
     prove every slot in 0..line.points.size {
       holders(waiting, slot)
@@ -57,9 +57,9 @@ pub fn best_slots(line: Line, left: Run, right: Run, limit: Int) -> List<Size> {
 }
 
 fn offer(line: Line, run: Run, edit candidates: Heap<Candidate>) {
-  proved require run.end <= line.points.size and is_heap(candidates.items(), is_ahead)
+  proved require run.end <= line.points.size and is_heap_by_rank(candidates.items())
   proved require every candidate in candidates.items() { is_true(line.points, candidate) }
-  claim is_heap(candidates.items(), is_ahead)
+  claim is_heap_by_rank(candidates.items())
   claim every candidate in candidates.items() { is_true(line.points, candidate) }
   claim total_size(candidates.items()) == total_size((old candidates).items()) + run.size()
   claim every slot in 0..line.points.size {
@@ -69,10 +69,14 @@ fn offer(line: Line, run: Run, edit candidates: Heap<Candidate>) {
 
   if run.size() == 0 { return }
   leader = line.leader_of(run)
-  candidates.push(Candidate { run, leader, rank: line.points[leader].rank }, is_ahead)
-}
 
-fn is_ahead(a: Candidate, b: Candidate) -> Bool { a.rank < b.rank }
+  // If this comparison is a named function, a program that says `must not panic` can't be released
+  // with a view. slow/importer.sh checks that.
+  candidates.push(
+    Candidate { run, leader, rank: line.points[leader].rank },
+    (a, b) => a.rank < b.rank,
+  )
+}
 
 // The rest are definitions for the claims, and are never compiled.
 
@@ -87,6 +91,10 @@ pub spec fn are_best_of(points: [Point], left: Run, right: Run, slots: [Size]) -
         every slot in slots { points[slot].rank < points[other].rank }
       }
     }
+}
+
+spec fn is_heap_by_rank(candidates: [Candidate]) -> Bool {
+  is_heap(candidates, (a, b) => a.rank < b.rank)
 }
 
 spec fn is_true(points: [Point], candidate: Candidate) -> Bool {

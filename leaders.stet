@@ -18,16 +18,14 @@ pub fn LeaderTable.new(points: [Point]) -> LeaderTable {
   claim result.is_of(points)
 
   blocks = points.size / block_size
-  var rows = List<Row>(), row = first_row(points)
-  while row.width * 2 <= blocks {
-    invariant are_rows_of(points, rows + [row])
-    decreases blocks + 1 - row.width
+  var rows: List<Row> = [first_row(points)], width = 1
+  while width * 2 <= blocks {
+    invariant are_rows_of(points, rows) and rows[rows.size - 1].width == width
 
-    wider = widen(points, row)
-    rows.push(replace(edit row, wider))
+    rows.push(widen(points, rows[rows.size - 1]))
+    width *= 2
   }
 
-  rows.push(row)
   LeaderTable { rows }
 }
 
