@@ -5,6 +5,7 @@ part view
 
 import ./highlights { are_best_of, best_slots }
 import ./level { Level, group_around }
+import ./limits { Limits }
 import ./line { Line, Point, Run, distance }
 import ./ranking { has_each_item_once }
 import ./selection { add_survivors, gave_way, is_spaced }
@@ -32,7 +33,7 @@ pub type Thinning {
 
 // Takes each item's position, all the items from the most important down, and the spacings from the
 // widest down.
-pub fn build_levels(positions: [Int], order: [Size], spacings: [Int]) -> Thinning {
+pub fn build_levels(positions: [Int], order: [Size], spacings: [Int], limits: Limits) -> Thinning {
   proved require order.size == positions.size and has_each_item_once(order)
   proved require spacings.size > 0 and spacings.sorted((a, b) => a > b)
   claim result.first_levels.size == positions.size and result.levels.size == spacings.size
@@ -70,7 +71,7 @@ pub fn build_levels(positions: [Int], order: [Size], spacings: [Int]) -> Thinnin
 
     spec was_visible = visible
     spec earlier = first_levels
-    add_survivors(line.points, queue, spacing, edit visible)
+    add_survivors(line.points, queue, spacing, limits, edit visible)
     level = group_around(line, spacing, visible)
     note_newcomers(level.survivors, index, edit first_levels)
 

@@ -1,12 +1,22 @@
 // Chooses the survivors of one level.
 
+import ./limits { Limits }
 import ./line { Point, distance, is_ascending }
 
 // Goes through the slots in the queue's order, and makes each one visible if it has enough room.
 // The slots that were already visible stay so.
 //
+// The items that wait go after all the others, so they take no room from those. One only becomes
+// visible if it would otherwise have no survivor close enough to stand for it.
+//
 // This takes linear time. Survivors are a spacing apart, so at most two of them crowd any one slot.
-pub fn add_survivors(points: [Point], queue: [Size], spacing: Int, edit visible: [Bool]) {
+pub fn add_survivors(
+  points: [Point],
+  queue: [Size],
+  spacing: Int,
+  limits: Limits,
+  edit visible: [Bool],
+) {
   proved require is_ascending(points) and visible.size == points.size and is_by_rank(points, queue)
   proved require is_spaced(points, visible, spacing)
   claim is_spaced(points, visible, spacing)
@@ -29,6 +39,7 @@ pub fn add_survivors(points: [Point], queue: [Size], spacing: Int, edit visible:
     if visible[slot] { crowd_around(points, slot, spacing, edit crowded) }
   }
 
+  var waiting = List<Size>()
   for rank, slot in queue {
     invariant every other in 0..points.size {
       if (old visible)[other] {
@@ -50,6 +61,17 @@ pub fn add_survivors(points: [Point], queue: [Size], spacing: Int, edit visible:
         or gave_way(points, old visible, visible, spacing, done)
     }
 
+    if crowded[slot] { continue }
+    if limits.delays(points[slot].item, spacing) {
+      waiting.push(slot)
+      continue
+    }
+
+    visible[slot] = true
+    crowd_around(points, slot, spacing, edit crowded)
+  }
+
+  for slot in waiting {
     if crowded[slot] { continue }
     visible[slot] = true
     crowd_around(points, slot, spacing, edit crowded)

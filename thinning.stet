@@ -11,6 +11,7 @@ must not panic
 
 import ./layers { hides_only_for_cause }
 import ./level as zoom_level
+import ./limits { Limits }
 import ./ranking { is_consistent, outranks }
 
 pub type Thinning = layers.Thinning
@@ -79,7 +80,26 @@ pub fn thin<T: Any>(
 
   widest_first = sort_spacings(spacings)
   order = ranking.by_importance(items, is_more_important)
-  layers.build_levels(items.map(position_of), order, widest_first)
+  layers.build_levels(items.map(position_of), order, widest_first, Limits.new())
+}
+
+// Thins as `thin` does, but lets an item wait for a closer zoom. `limit_of` gives the widest
+// spacing at which an item is worth showing, or none if it has no limit. At a level that's wider
+// than that, the item leaves its room to the others, and the nearest survivor stands for it.
+//
+// Careful: nothing is ever lost, so a waiting item is shown after all if no survivor is closer to
+// it than the spacing.
+pub fn thin_with_limits<T: Any>(
+  items: [T],
+  position_of: fn(T) -> Int,
+  is_more_important: fn(T, T) -> Bool,
+  spacings: [Int],
+  limit_of: fn(T) -> Int?,
+) -> Thinning fails SpacingError {
+  widest_first = sort_spacings(spacings)
+  limits = Limits.read(items, limit_of, widest: widest_first[0])
+  order = ranking.by_importance(items, is_more_important)
+  layers.build_levels(items.map(position_of), order, widest_first, limits)
 }
 
 fn sort_spacings(spacings: [Int]) -> List<Int> fails SpacingError {

@@ -1,0 +1,27 @@
+// The widest spacing at which each item is worth showing.
+
+pub type Limits {
+  // This stops at the last item that has a limit, so having none takes no memory.
+  by_item: List<Int?> = [],
+}
+
+pub fn Limits.new() -> Limits { Limits {} }
+
+// Reads each item's limit once. A limit of at least the widest spacing never makes its item wait,
+// so it isn't kept.
+pub fn Limits.read<T: Any>(items: [T], limit_of: fn(T) -> Int?, widest: Int) -> Limits {
+  var by_item = List<Int?>()
+  for item in 0..items.size {
+    limit = limit_of(items[item]) else continue
+    if limit >= widest { continue }
+    by_item.grow_to(item, none)
+    by_item.push(limit)
+  }
+
+  Limits { by_item }
+}
+
+// Whether an item waits at a level that has this spacing.
+pub fn Limits.delays(self, item: Size, spacing: Int) -> Bool {
+  item < @by_item.size and @by_item[item] is some(limit) and spacing > limit
+}
