@@ -5,14 +5,23 @@ pub type Limits {
   by_item: List<Int?> = [],
 }
 
+// A negative limit, and the first item in the caller's list that has one.
+pub data LimitError { item: Size, limit: Int }
+
+LimitError is Shown {
+  fn text(self) -> Text { "the limit {@limit} of item {@item} is negative" }
+}
+
 pub fn Limits.new() -> Limits { Limits {} }
 
 // Reads each item's limit once. A limit of at least the widest spacing never makes its item wait,
 // so it isn't kept.
-pub fn Limits.read<T: Any>(items: [T], limit_of: fn(T) -> Int?, widest: Int) -> Limits {
+pub fn Limits.read<T: Any>(items: [T], limit_of: fn(T) -> Int?, widest: Int) -> Limits
+    fails LimitError {
   var by_item = List<Int?>()
   for item in 0..items.size {
     limit = limit_of(items[item]) else continue
+    if limit < 0 { fail LimitError { item, limit } }
     if limit >= widest { continue }
     by_item.grow_to(item, none)
     by_item.push(limit)

@@ -11,7 +11,7 @@ must not panic
 
 import ./layers { hides_only_for_cause }
 import ./level as zoom_level
-import ./limits { Limits }
+import ./limits as item_limits { Limits }
 import ./ranking { is_consistent, outranks }
 
 pub type Thinning = layers.Thinning
@@ -21,6 +21,7 @@ pub type ViewMarker = layers.ViewMarker
 pub type Side = layers.Side
 pub type Span = layers.Span
 pub type ViewError = layers.ViewError
+pub type LimitError = item_limits.LimitError
 
 pub type SpacingError = no_spacings | negative(Int)
 
@@ -95,7 +96,7 @@ pub fn thin_with_limits<T: Any>(
   is_more_important: fn(T, T) -> Bool,
   spacings: [Int],
   limit_of: fn(T) -> Int?,
-) -> Thinning fails SpacingError {
+) -> Thinning fails SpacingError | LimitError {
   widest_first = sort_spacings(spacings)
   limits = Limits.read(items, limit_of, widest: widest_first[0])
   order = ranking.by_importance(items, is_more_important)

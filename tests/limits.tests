@@ -1,6 +1,8 @@
 // The cases that limits were specified with, and some others at the edges.
 
-import thinning { Level, Span, Thinning, View, ViewMarker, thin, thin_with_limits }
+import thinning {
+  Level, LimitError, SpacingError, Span, Thinning, View, ViewMarker, thin, thin_with_limits,
+}
 
 data Item { at: Int, weight: Int, limit: Int? = none }
 
@@ -74,6 +76,28 @@ test "a view counts and highlights a waiting item like any other" {
       },
     ],
   }
+}
+
+test "a negative limit is refused, after the errors for spacings" {
+  items = five_items(limit_of_1: -1, limit_of_3: -7)
+  expect thin_items(items, [20, 10, 3]) fails LimitError { item: 1, limit: -1 }
+  expect thin_items(items, [0]) fails LimitError { item: 1, limit: -1 }
+  expect thin_items(items, [20, -2]) fails SpacingError.negative(-2)
+  expect thin_items(items, []) fails SpacingError.no_spacings
+  expect "{LimitError { item: 3, limit: -7 }}" == "the limit -7 of item 3 is negative"
+}
+
+// The match has no other arm, so this compiles only if `thin` has no new way to fail.
+test "a caller that gives no limits has only the errors for spacings to handle" {
+  days: List<Int> = [1, 2]
+  refused = thin(days, day => day, (a, b) => a > b, [-2]).levels.size catch e {
+    match e {
+      :no_spacings => 0
+      :negative(spacing) => spacing
+    }
+  }
+
+  expect refused == -2
 }
 
 test "a survivor keeps its place when a more important item stops waiting" {
