@@ -1,7 +1,7 @@
 // Compares the package with a slow, plain reading of the spec, which shares no code with it.
 
 import random
-import thinning { Span, Thinning, View, ViewMarker, thin }
+import thinning { Span, Thinning, View, ViewMarker, thin, thin_with_limits }
 
 data Marker { at: Int, weight: Int }
 data Scored { at: Int, score: F64 }
@@ -11,12 +11,20 @@ fn gap(a: Marker, b: Marker) -> i128 {
   max(difference, -difference)
 }
 
-fn plain_first_levels(markers: [Marker], widest_first: [Int]) -> List<Size?> {
+// There's a limit or none for each marker, or the list is empty if limits aren't used.
+fn waits(limits: [Int?], item: Size, spacing: Int) -> Bool {
+  not limits.is_empty() and limits[item] is some(limit) and limit < spacing
+}
+
+fn plain_first_levels(markers: [Marker], limits: [Int?], widest_first: [Int]) -> List<Size?> {
   indexes = List.filled_by(markers.size, item => Size(item))
   most_important_first = indexes.sorted_by(item => (~markers[item].weight, item))
   var first_levels: List<Size?> = List.filled(markers.size, none), kept = List<Marker>()
   for level, spacing in widest_first {
-    for item in most_important_first {
+    // Nothing may be lost, so an item that waits is still kept if no survivor can stand for it.
+    ready = most_important_first.filter(item => not waits(limits, item, spacing))
+    waiting = most_important_first.filter(item => waits(limits, item, spacing))
+    for item in ready + waiting {
       if first_levels[item] is none and kept.all(other => gap(markers[item], other) >= spacing) {
         first_levels[item] = level
         kept.push(markers[item])
@@ -34,16 +42,30 @@ fn plain_representative(markers: [Marker], survivors: [Size], item: Size) -> Siz
 }
 
 // The model has one answer, whether the caller compares with > or with >=.
-fn expect_agreement(markers: [Marker], spacings: [Int]) {
-  by_more = thin(markers, marker => marker.at, (a, b) => a.weight > b.weight, spacings)
-  by_at_least = thin(markers, marker => marker.at, (a, b) => a.weight >= b.weight, spacings)
-  expect_plain_answer(by_more, markers, spacings)
-  expect_plain_answer(by_at_least, markers, spacings)
+fn thin_both_ways(markers: [Marker], spacings: [Int], limits: [Int?]) -> List<Thinning> {
+  if limits.is_empty() {
+    return [
+      thin(markers, marker => marker.at, (a, b) => a.weight > b.weight, spacings),
+      thin(markers, marker => marker.at, (a, b) => a.weight >= b.weight, spacings),
+    ]
+  }
+
+  pairs = List.filled_by(markers.size, item => (markers[item], limits[item]))
+  [
+    thin_with_limits(pairs, p => p.0.at, (a, b) => a.0.weight > b.0.weight, spacings, p => p.1),
+    thin_with_limits(pairs, p => p.0.at, (a, b) => a.0.weight >= b.0.weight, spacings, p => p.1),
+  ]
 }
 
-fn expect_plain_answer(result: Thinning, markers: [Marker], spacings: [Int]) {
+fn expect_agreement(markers: [Marker], spacings: [Int], limits: [Int?] = []) {
+  for result in thin_both_ways(markers, spacings, limits) {
+    expect_plain_answer(result, markers, spacings, limits)
+  }
+}
+
+fn expect_plain_answer(result: Thinning, markers: [Marker], spacings: [Int], limits: [Int?] = []) {
   widest_first = spacings.sorted().reversed()
-  first_levels = plain_first_levels(markers, widest_first)
+  first_levels = plain_first_levels(markers, limits, widest_first)
   expect result.first_levels == first_levels
   expect result.levels.map(level => level.spacing) == widest_first
 
@@ -66,12 +88,13 @@ fn expect_plain_answer(result: Thinning, markers: [Marker], spacings: [Int]) {
 fn plain_view(
   markers: [Marker],
   spacings: [Int],
+  limits: [Int?],
   window: Span,
   room: Int,
   highlights: Int,
 ) -> View {
   widest_first = spacings.sorted().reversed()
-  first_levels = plain_first_levels(markers, widest_first)
+  first_levels = plain_first_levels(markers, limits, widest_first)
   wide_enough = widest_first.find_last_where(spacing => spacing >= room)
   level = wide_enough else 0
 
@@ -117,13 +140,13 @@ fn expect_plain_view(
   ends: (Int, Int),
   room: Int,
   highlights: Int,
+  limits: [Int?] = [],
 ) {
   window = Span { low: min(ends.0, ends.1), high: max(ends.0, ends.1) }
-  expected = plain_view(markers, spacings, window, room, highlights)
-  by_more = thin(markers, marker => marker.at, (a, b) => a.weight > b.weight, spacings)
-  by_at_least = thin(markers, marker => marker.at, (a, b) => a.weight >= b.weight, spacings)
-  expect by_more.view(window.low, window.high, room, highlights) == expected
-  expect by_at_least.view(window.low, window.high, room, highlights) == expected
+  expected = plain_view(markers, spacings, limits, window, room, highlights)
+  for result in thin_both_ways(markers, spacings, limits) {
+    expect result.view(window.low, window.high, room, highlights) == expected
+  }
 }
 
 test "it agrees with the model for any numbers" (
@@ -210,5 +233,40 @@ test "a view agrees with the model when markers count hundreds of items" {
   for highlights in [1, 3, 40, 2000] {
     ends = (rng.below(1000), rng.below(1000))
     expect_plain_view(markers, [900, 300, 100, 30], ends, room: rng.below(1000), highlights)
+  }
+}
+
+test "limits agree with the model for any numbers" (
+  items: List<(Marker, u64?)>,
+  first: u64,
+  more: List<u64>,
+) {
+  limits: List<Int?> = items.map(item => item.1.map(bits => Int(bits >> 1)))
+  expect_agreement(items.map(item => item.0), ([first] + more).map(bits => Int(bits >> 1)), limits)
+}
+
+test "limits agree with the model for every small arrangement of three markers" {
+  choices: List<Int?> = [none, 0, 2]
+  for code in 0..24 * 24 * 24 {
+    digits = [code % 24, code / 24 % 24, code / (24 * 24)]
+    markers = digits.map(digit => Marker { at: digit / 6, weight: digit % 2 })
+    expect_agreement(markers, [3, 2, 1], digits.map(digit => choices[digit / 2 % 3]))
+  }
+}
+
+test "limits agree with the model on crowded lines with many ties, and so do their views" {
+  var rng = random.new(each(0..100))
+  markers = List.filled_by(rng.below(80), _ => {
+    Marker { at: rng.between(-60, 60), weight: rng.below(5) }
+  })
+
+  // From a quarter of the markers to all of them have a limit.
+  quarters = rng.between(1, 4)
+  limits: List<Int?> = markers.map(_ => if rng.below(4) < quarters { rng.below(30) } else { none })
+  spacings = List.filled_by(rng.between(1, 5), _ => rng.below(30))
+  expect_agreement(markers, spacings, limits)
+  for _ in 0..20 {
+    ends = (rng.between(-70, 70), rng.between(-70, 70))
+    expect_plain_view(markers, spacings, ends, rng.below(32), highlights: rng.below(8), limits)
   }
 }
