@@ -3,7 +3,7 @@
 
 import random
 import tasks
-import thinning { Level, thin }
+import thinning { Level, thin, thin_with_limits }
 
 const count = 1_000_000
 
@@ -49,11 +49,22 @@ fn look_up_all(markers: [Marker], level: Level) {
 }
 
 // The limit is on CPU time, so other programs on the machine don't use it up.
-fn run(shape: Str, markers: [Marker], spacings: [Int], time: Duration, megabytes: Int = 256) {
+fn run(
+  shape: Str,
+  markers: [Marker],
+  spacings: [Int],
+  time: Duration,
+  megabytes: Int = 256,
+  limit_of: (fn(Marker) -> Int?)? = none,
+) {
   limits = tasks.Limits { cpu: :total(time), memory: megabytes << 20 }
   start = Clock.monotonic()
   result = tasks.isolated(limits, f: () => {
-    thin(markers, marker => marker.at, (a, b) => a.weight > b.weight, spacings)
+    if limit_of is some(given) {
+      thin_with_limits(markers, marker => marker.at, (a, b) => a.weight > b.weight, spacings, given)
+    } else {
+      thin(markers, marker => marker.at, (a, b) => a.weight > b.weight, spacings)
+    }
   }) catch tasks.StopReport(report) {
     fail OverLimit { shape, limit: report.reason }
   }
@@ -70,6 +81,12 @@ fn run(shape: Str, markers: [Marker], spacings: [Int], time: Duration, megabytes
   for level in result.levels { check_level(markers, level) }
 }
 
+fn varied_limit(marker: Marker) -> Int? {
+  if marker.weight % 2 == 0 { none } else { 1 << (marker.weight % 25) }
+}
+
+fn zero_limit(_marker: Marker) -> Int? { 0 }
+
 // Each time limit is about ten times what the work took, to leave room for a slower machine.
 fn main() {
   spacings = List.filled_by(20, level => 1 << (24 - level))
@@ -80,6 +97,8 @@ fn main() {
   run("rising", List.filled_by(count, i => Marker { at: i * 32, weight: i }), spacings, 4s)
   run("all in one place", List.filled(count, Marker { at: 0, weight: 0 }), spacings, 2s)
   run("all visible", scattered, [0], 4s)
+  run("half have limits", scattered, spacings, 10s, limit_of: varied_limit)
+  run("all wait", scattered, spacings, 12s, limit_of: zero_limit)
 
   // These levels have at most 16 survivors each. If a level kept even a byte for each item, they'd
   // take 20 MB.
