@@ -8,7 +8,7 @@ import ./level { Level, group_around }
 import ./limits { Limits }
 import ./line { Line, Point, Run, distance }
 import ./ranking { has_each_item_once }
-import ./selection { add_survivors, gave_way, is_spaced }
+import ./selection { add_survivors, gave_way, goes_before, is_spaced }
 
 pub type Thinning {
   // One level for each spacing, with the widest first.
@@ -31,8 +31,8 @@ pub type Thinning {
     }
   }
 
-// Takes each item's position, all the items from the most important down, and the spacings from the
-// widest down.
+// Takes each item's position, all the items from the most important down, the spacings from the
+// widest down, and the limits.
 pub fn build_levels(positions: [Int], order: [Size], spacings: [Int], limits: Limits) -> Thinning {
   proved require order.size == positions.size and has_each_item_once(order)
   proved require spacings.size > 0 and spacings.sorted((a, b) => a > b)
@@ -42,7 +42,7 @@ pub fn build_levels(positions: [Int], order: [Size], spacings: [Int], limits: Li
   }
 
   claim every index, level in result.levels {
-    hides_only_for_cause(level, index, result.first_levels)
+    hides_only_for_cause(level, index, result.first_levels, limits.by_item)
   }
 
   line = Frozen.of(Line.new(positions, order))
@@ -64,7 +64,10 @@ pub fn build_levels(positions: [Int], order: [Size], spacings: [Int], limits: Li
       }
     }
 
-    invariant every done, built in levels { hides_only_for_cause(built, done, first_levels) }
+    invariant every done, built in levels {
+      hides_only_for_cause(built, done, first_levels, limits.by_item)
+    }
+
     invariant every later in index..spacings.size {
       is_spaced(line.points, visible, spacings[later])
     }
@@ -76,8 +79,10 @@ pub fn build_levels(positions: [Int], order: [Size], spacings: [Int], limits: Li
     note_newcomers(level.survivors, index, edit first_levels)
 
     // The newcomers don't change why the wider levels hid what they did.
-    prove every done, built in levels { hides_only_for_cause(built, done, first_levels) } by {
-      prove hides_only_for_cause(built, done, earlier)
+    prove every done, built in levels {
+      hides_only_for_cause(built, done, first_levels, limits.by_item)
+    } by {
+      prove hides_only_for_cause(built, done, earlier, limits.by_item)
       prove every item in 0..first_levels.size {
         has_appeared(first_levels[item], done - 1) == has_appeared(earlier[item], done - 1)
       }
@@ -94,10 +99,10 @@ pub fn build_levels(positions: [Int], order: [Size], spacings: [Int], limits: Li
 
     prove every item in 0..first_levels.size {
       level.survivors.has(item)
-        or gave_way(line.points, was_visible, visible, spacing, line.slots[item])
+        or gave_way(line.points, was_visible, visible, spacing, limits.by_item, line.slots[item])
     }
 
-    prove hides_only_for_cause(level, index, first_levels)
+    prove hides_only_for_cause(level, index, first_levels, limits.by_item)
     levels.push(level)
   }
 
@@ -121,15 +126,20 @@ pub spec fn has_appeared(first_level: Size?, index: Int) -> Bool {
   first_level is some(first) and first <= index
 }
 
-// Whether each hidden item is too close to a survivor that's from a wider level or is ranked
-// higher.
-pub spec fn hides_only_for_cause(level: Level, index: Int, first_levels: [Size?]) -> Bool {
+// Whether each hidden item is too close to a survivor that's from a wider level or had an
+// earlier turn. With no limits, that's one that's ranked higher.
+pub spec fn hides_only_for_cause(
+  level: Level,
+  index: Int,
+  first_levels: [Size?],
+  limits: [Int?],
+) -> Bool {
   opaque
   every item in 0..first_levels.size {
     level.survivors.has(item) or any survivor in level.survivors {
       distance(level.position(item), level.position(survivor)) < level.spacing
         and (has_appeared(first_levels[survivor], index - 1)
-          or level.point(survivor).rank < level.point(item).rank)
+          or goes_before(level.point(survivor), level.point(item), limits, level.spacing))
     }
   }
 }

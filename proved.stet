@@ -482,7 +482,7 @@ proof fn cause_is_fair(markers: [Marker], thinning: Thinning, index: Int) {
 
   spec level = thinning.levels[index]
 
-  require hides_only_for_cause(level, index, thinning.first_levels)
+  require hides_only_for_cause(level, index, thinning.first_levels, [])
   require every item in 0..markers.size { level.position(item) == markers[item].at }
   require every a in 0..markers.size {
     every b in 0..markers.size {

@@ -1,6 +1,6 @@
 // Chooses the survivors of one level.
 
-import ./limits { Limits }
+import ./limits { Limits, waits }
 import ./line { Point, distance, is_ascending }
 
 // Goes through the slots in the queue's order, and makes each one visible if it has enough room.
@@ -25,7 +25,7 @@ pub fn add_survivors(
   }
 
   claim every slot in 0..points.size {
-    visible[slot] or gave_way(points, old visible, visible, spacing, slot)
+    visible[slot] or gave_way(points, old visible, visible, spacing, limits.by_item, slot)
   }
 
   var crowded = List.filled(points.size, false)
@@ -45,7 +45,8 @@ pub fn add_survivors(
       if (old visible)[other] {
         visible[other]
       } else {
-        not visible[other] or points[other].rank < rank
+        not visible[other]
+          or (points[other].rank < rank and not limits.delays(points[other].item, spacing))
       }
     }
 
@@ -58,7 +59,18 @@ pub fn add_survivors(
     invariant every done in 0..points.size {
       points[done].rank >= rank
         or visible[done]
-        or gave_way(points, old visible, visible, spacing, done)
+        or waiting.has(done)
+        or gave_way(points, old visible, visible, spacing, limits.by_item, done)
+    }
+
+    invariant every other in waiting {
+      other < points.size
+        and points[other].rank < rank
+        and limits.delays(points[other].item, spacing)
+    }
+
+    invariant every later in 0..waiting.size {
+      every place in 0..later { points[waiting[place]].rank < points[waiting[later]].rank }
     }
 
     if crowded[slot] { continue }
@@ -71,7 +83,30 @@ pub fn add_survivors(
     crowd_around(points, slot, spacing, edit crowded)
   }
 
-  for slot in waiting {
+  for place, slot in waiting {
+    invariant is_spaced(points, visible, spacing)
+    invariant every other in 0..points.size {
+      if (old visible)[other] {
+        visible[other]
+      } else {
+        not visible[other] or every later in place..waiting.size {
+          goes_before(points[other], points[waiting[later]], limits.by_item, spacing)
+        }
+      }
+    }
+
+    invariant every near in 0..points.size {
+      crowded[near] == any other in 0..points.size {
+        visible[other] and are_close(points, near, other, spacing)
+      }
+    }
+
+    invariant every done in 0..points.size {
+      visible[done]
+        or (any later in place..waiting.size { waiting[later] == done })
+        or gave_way(points, old visible, visible, spacing, limits.by_item, done)
+    }
+
     if crowded[slot] { continue }
     visible[slot] = true
     crowd_around(points, slot, spacing, edit crowded)
@@ -116,17 +151,24 @@ pub spec fn is_by_rank(points: [Point], queue: [Size]) -> Bool {
     and every slot, point in points { point.rank < queue.size and queue[point.rank] == slot }
 }
 
-// Whether a slot is too close to a survivor that was visible before or is more important.
+// Whether a takes its turn before b. The items that wait go last, and otherwise importance decides.
+pub spec fn goes_before(a: Point, b: Point, limits: [Int?], spacing: Int) -> Bool {
+  b_waits = waits(limits, b.item, spacing)
+  if waits(limits, a.item, spacing) == b_waits { a.rank < b.rank } else { b_waits }
+}
+
+// Whether a slot is too close to a survivor that was visible before or had an earlier turn.
 pub spec fn gave_way(
   points: [Point],
   before: [Bool],
   visible: [Bool],
   spacing: Int,
+  limits: [Int?],
   slot: Int,
 ) -> Bool {
   any other in 0..points.size {
     visible[other]
       and are_close(points, slot, other, spacing)
-      and (before[other] or points[other].rank < points[slot].rank)
+      and (before[other] or goes_before(points[other], points[slot], limits, spacing))
   }
 }

@@ -11,7 +11,7 @@ must not panic
 
 import ./layers { hides_only_for_cause }
 import ./level as zoom_level
-import ./limits as item_limits { Limits }
+import ./limits as item_limits { Limits, is_negative, waits }
 import ./ranking { is_consistent, outranks }
 
 pub type Thinning = layers.Thinning
@@ -52,31 +52,17 @@ pub fn thin<T: Any>(
   claim if fails :negative(spacing) { spacings.first_where(given => given < 0) == spacing }
   claim (fails :no_spacings) == spacings.is_empty()
   claim if succeeds {
-    used = result.levels.map(level => level.spacing)
-    is_permutation(used, spacings) and used.sorted((a, b) => a > b)
+    has_spacings(result, spacings) and has_positions(result, items, position_of)
   }
 
-  // The claims on Level and Thinning are about the positions that the caller gave.
-  claim if succeeds {
-    result.first_levels.size == items.size and every level in result.levels {
-      level.item_count() == items.size
-        and every item in 0..items.size { level.position(item) == position_of(items[item]) }
-    }
-  }
-
-  // The levels rank the items as the caller does.
   claim if succeeds and is_consistent(items, is_more_important) {
-    every level in result.levels {
-      every a in 0..items.size {
-        every b in 0..items.size {
-          (level.point(a).rank < level.point(b).rank) == outranks(items, is_more_important, a, b)
-        }
-      }
-    }
+    has_ranks(result, items, is_more_important)
   }
 
   claim if succeeds {
-    every index, level in result.levels { hides_only_for_cause(level, index, result.first_levels) }
+    every index, level in result.levels {
+      hides_only_for_cause(level, index, result.first_levels, [])
+    }
   }
 
   widest_first = sort_spacings(spacings)
@@ -97,10 +83,48 @@ pub fn thin_with_limits<T: Any>(
   spacings: [Int],
   limit_of: fn(T) -> Int?,
 ) -> Thinning fails SpacingError | LimitError {
+  spec has_bad_spacings = spacings.is_empty() or spacings.any(spacing => spacing < 0)
+
+  claim fails == (has_bad_spacings or items.any(item => is_negative(limit_of(item))))
+  claim (fails SpacingError(_)) == has_bad_spacings
+  claim if fails SpacingError.negative(spacing) {
+    spacings.first_where(given => given < 0) == spacing
+  }
+
+  claim (fails SpacingError.no_spacings) == spacings.is_empty()
+  claim if fails LimitError(error) {
+    items.find_where(item => is_negative(limit_of(item))) == error.item
+      and limit_of(items[error.item]) == error.limit
+  }
+
+  claim if succeeds {
+    has_spacings(result, spacings) and has_positions(result, items, position_of)
+  }
+
+  claim if succeeds and is_consistent(items, is_more_important) {
+    has_ranks(result, items, is_more_important)
+  }
+
+  claim if succeeds {
+    every index, level in result.levels {
+      hides_only_for_cause(level, index, result.first_levels, items.map(limit_of))
+    }
+  }
+
   widest_first = sort_spacings(spacings)
   limits = Limits.read(items, limit_of, widest: widest_first[0])
   order = ranking.by_importance(items, is_more_important)
-  layers.build_levels(items.map(position_of), order, widest_first, limits)
+  built = layers.build_levels(items.map(position_of), order, widest_first, limits)
+
+  // The limits that weren't kept make no difference at any level.
+  prove every index, level in built.levels {
+    hides_only_for_cause(level, index, built.first_levels, items.map(limit_of))
+  } by {
+    prove level.spacing <= widest_first[0]
+    same_waits(level, index, built.first_levels, limits.by_item, items.map(limit_of))
+  }
+
+  built
 }
 
 fn sort_spacings(spacings: [Int]) -> List<Int> fails SpacingError {
@@ -116,4 +140,46 @@ fn sort_spacings(spacings: [Int]) -> List<Int> fails SpacingError {
   var widest_first = copy spacings
   widest_first.sort_with((a, b) => a > b)
   widest_first
+}
+
+// The rest are definitions for the claims, and are never compiled.
+
+// Whether there's a level for each spacing, with the widest first.
+spec fn has_spacings(thinning: Thinning, spacings: [Int]) -> Bool {
+  used = thinning.levels.map(level => level.spacing)
+  is_permutation(used, spacings) and used.sorted((a, b) => a > b)
+}
+
+// Whether the claims on Level and Thinning are about the positions that the caller gave.
+spec fn has_positions<T: Exact>(thinning: Thinning, items: [T], position_of: fn(T) -> Int) -> Bool {
+  thinning.first_levels.size == items.size and every level in thinning.levels {
+    level.item_count() == items.size
+      and every item in 0..items.size { level.position(item) == position_of(items[item]) }
+  }
+}
+
+// Whether the levels rank the items as the caller does.
+spec fn has_ranks<T: Exact>(
+  thinning: Thinning,
+  items: [T],
+  is_more_important: fn(T, T) -> Bool,
+) -> Bool {
+  every level in thinning.levels {
+    every a in 0..items.size {
+      every b in 0..items.size {
+        (level.point(a).rank < level.point(b).rank) == outranks(items, is_more_important, a, b)
+      }
+    }
+  }
+}
+
+// Two lists of limits give the same causes at a level if they make the same items wait there.
+proof fn same_waits(level: Level, index: Int, first_levels: [Size?], kept: [Int?], given: [Int?]) {
+  require level.item_count() == first_levels.size
+  require every item in 0..first_levels.size {
+    waits(kept, item, level.spacing) == waits(given, item, level.spacing)
+  }
+
+  require hides_only_for_cause(level, index, first_levels, kept)
+  claim hides_only_for_cause(level, index, first_levels, given)
 }

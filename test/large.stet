@@ -82,7 +82,7 @@ fn run(
 }
 
 fn varied_limit(marker: Marker) -> Int? {
-  if marker.weight % 2 == 0 { none } else { 1 << (marker.weight % 25) }
+  if marker.weight % 2 == 0 { none } else { 1 << (marker.weight.floor_mod(25)) }
 }
 
 fn zero_limit(_marker: Marker) -> Int? { 0 }
