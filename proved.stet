@@ -2,18 +2,53 @@
 // claims use their own definitions, so that a slip in one of the package's can't hide.
 
 import ./layers { has_true_highlights, hides_only_for_cause }
-import ./thinning { Level, Span, Thinning, View, ViewMarker, thin }
+import ./thinning { Level, Span, Thinning, View, ViewMarker, thin, thin_with_limits }
 
-pub data Marker { id: Int, at: Int, weight: Int }
+pub data Marker { id: Int, at: Int, weight: Int, limit: Int? }
 
 // A comparison as a table of the pairs of ids that it says yes to. Every comparison of a list of
 // markers can be written this way, including one that contradicts itself.
 pub type Comparison = Set<(Int, Int)>
 
-pub fn thin_by_any_comparison(markers: [Marker], favored: Comparison, spacings: [Int]) -> Thinning {
+// A rule that's proved of this holds both with limits and without.
+fn thin_either_way(
+  markers: [Marker],
+  favored: Comparison,
+  spacings: [Int],
+  use_limits: Bool,
+) -> Thinning {
+  claim if succeeds and follows_weights(markers, favored) {
+    every level in result.levels {
+      every a in 0..markers.size {
+        every b in 0..markers.size {
+          (level.point(a).rank < level.point(b).rank) == wins(markers, a, b)
+        }
+      }
+    }
+  }
+
+  if use_limits {
+    thin_with_limits(
+      markers,
+      marker => marker.at,
+      (a, b) => favored.has((a.id, b.id)),
+      spacings,
+      marker => marker.limit,
+    )
+  } else {
+    thin(markers, marker => marker.at, (a, b) => favored.has((a.id, b.id)), spacings)
+  }
+}
+
+pub fn thin_by_any_comparison(
+  markers: [Marker],
+  favored: Comparison,
+  spacings: [Int],
+  use_limits: Bool,
+) -> Thinning {
   claim never panics
   claim terminates
-  claim succeeds == are_usable(spacings)
+  claim succeeds == can_thin(markers, spacings, use_limits)
   claim if succeeds {
     every level in result.levels { is_uncrowded(markers, level) }
   }
@@ -62,7 +97,7 @@ pub fn thin_by_any_comparison(markers: [Marker], favored: Comparison, spacings: 
     }
   }
 
-  thin(markers, marker => marker.at, (a, b) => favored.has((a.id, b.id)), spacings)
+  thin_either_way(markers, favored, spacings, use_limits)
 }
 
 // The claims don't mention `or_equal`, so ties go the same way with > and with >=.
@@ -140,9 +175,77 @@ pub fn thin_by_sortable_comparison(
   built
 }
 
-// A spacing that's given twice adds nothing the second time.
-pub fn thin_with_repeats(markers: [Marker], favored: Comparison, spacings: [Int]) -> Thinning {
+// The comparison is any that the markers can be sorted by, as in thin_by_sortable_comparison.
+pub fn let_details_wait(markers: [Marker], favored: Comparison, spacings: [Int]) -> Thinning {
+  proved require every a in markers {
+    every b in markers {
+      (favored.has((a.id, b.id)) and not favored.has((b.id, a.id))) == (a.weight > b.weight)
+    }
+  }
+
+  claim succeeds == can_thin(markers, spacings, true)
+  claim if succeeds {
+    every index in 0..result.levels.size { only_delays(markers, result, index) }
+  }
+
+  claim if succeeds {
+    every level in result.levels { settles_equal_distances(markers, level) }
+  }
+
+  built = thin_either_way(markers, favored, spacings, use_limits: true)
+  prove every level in built.levels {
+    every a in 0..markers.size {
+      every b in 0..markers.size {
+        (level.point(a).rank < level.point(b).rank) == wins(markers, a, b)
+      }
+    }
+  }
+
+  prove every index in 0..built.levels.size { only_delays(markers, built, index) } by {
+    cause_only_delays(markers, built, index)
+  }
+
+  built
+}
+
+// If no limit is below the widest spacing, the result is the very same value as without limits. So
+// every level and every view answers the same.
+pub fn thin_with_idle_limits(
+  markers: [Marker],
+  favored: Comparison,
+  spacings: [Int],
+) -> (Thinning, Thinning) {
+  proved require every marker in markers {
+    if marker.limit is some(limit) { limit >= 0 and spacings.all(spacing => spacing <= limit) }
+  }
+
   claim succeeds == are_usable(spacings)
+  claim if succeeds { identical(result.0, result.1) }
+
+  thin_both_ways(markers, marker => marker.at, (a, b) => favored.has((a.id, b.id)), spacings)
+}
+
+// Gives both calls the same two functions, since the prover tells apart closures that look alike.
+fn thin_both_ways(
+  markers: [Marker],
+  position_of: fn(Marker) -> Int,
+  is_more_important: fn(Marker, Marker) -> Bool,
+  spacings: [Int],
+) -> (Thinning, Thinning) {
+  (
+    thin_with_limits(markers, position_of, is_more_important, spacings, marker => marker.limit),
+    thin(markers, position_of, is_more_important, spacings),
+  )
+}
+
+// A spacing that's given twice adds nothing the second time.
+pub fn thin_with_repeats(
+  markers: [Marker],
+  favored: Comparison,
+  spacings: [Int],
+  use_limits: Bool,
+) -> Thinning {
+  claim succeeds == can_thin(markers, spacings, use_limits)
   claim if succeeds {
     every index in 1..result.levels.size {
       result.levels[index].spacing != result.levels[index - 1].spacing
@@ -150,7 +253,7 @@ pub fn thin_with_repeats(markers: [Marker], favored: Comparison, spacings: [Int]
     }
   }
 
-  built = thin_by_any_comparison(markers, favored, spacings)
+  built = thin_by_any_comparison(markers, favored, spacings, use_limits)
 
   // Whatever the first of the two levels hid is still too close to its representative.
   prove every index in 1..built.levels.size {
@@ -193,12 +296,14 @@ pub fn pan(
   markers: [Marker],
   favored: Comparison,
   spacings: [Int],
+  use_limits: Bool,
   from: Span,
   to: Span,
   room: Size,
   highlights: (Size, Size),
 ) -> (Thinning, View, View) {
-  claim succeeds == (are_usable(spacings) and from.low <= from.high and to.low <= to.high)
+  claim succeeds
+    == (can_thin(markers, spacings, use_limits) and from.low <= from.high and to.low <= to.high)
   claim if succeeds {
     (timeline, first, second) = result
     accounts_for(markers, timeline.levels[first.level], from, first.markers)
@@ -230,7 +335,7 @@ pub fn pan(
     }
   }
 
-  timeline = thin(markers, marker => marker.at, (a, b) => favored.has((a.id, b.id)), spacings)
+  timeline = thin_either_way(markers, favored, spacings, use_limits)
   first = view_of(markers, timeline, from, room, highlights.0)
   second = view_of(markers, timeline, to, room, highlights.1)
   prove first.level == second.level
@@ -294,6 +399,7 @@ pub fn highlight(
   markers: [Marker],
   favored: Comparison,
   spacings: [Int],
+  use_limits: Bool,
   window: Span,
   room: Size,
   highlights: Size,
@@ -304,7 +410,7 @@ pub fn highlight(
     }
   }
 
-  claim succeeds == (are_usable(spacings) and window.low <= window.high)
+  claim succeeds == (can_thin(markers, spacings, use_limits) and window.low <= window.high)
   claim if succeeds {
     (timeline, view) = result
     every shown in view.markers {
@@ -313,7 +419,7 @@ pub fn highlight(
     }
   }
 
-  timeline = thin(markers, marker => marker.at, (a, b) => favored.has((a.id, b.id)), spacings)
+  timeline = thin_either_way(markers, favored, spacings, use_limits)
   view = timeline.view(window.low, window.high, room, highlights)
   spec level = timeline.levels[view.level]
   prove every a in 0..markers.size {
@@ -334,6 +440,23 @@ pub fn highlight(
 
 spec fn are_usable(spacings: [Int]) -> Bool {
   spacings.size > 0 and spacings.all(spacing => spacing >= 0)
+}
+
+spec fn can_thin(markers: [Marker], spacings: [Int], use_limits: Bool) -> Bool {
+  are_usable(spacings)
+    and not (use_limits and markers.any(marker => marker.limit is some(limit) and limit < 0))
+}
+
+spec fn follows_weights(markers: [Marker], favored: Comparison) -> Bool {
+  every a in markers {
+    every b in markers {
+      (favored.has((a.id, b.id)) and not favored.has((b.id, a.id))) == (a.weight > b.weight)
+    }
+  }
+}
+
+spec fn is_waiting(marker: Marker, level: Level) -> Bool {
+  marker.limit is some(limit) and limit < level.spacing
 }
 
 spec fn gap(a: Marker, b: Marker) -> Int {
@@ -372,6 +495,24 @@ spec fn is_fair(markers: [Marker], thinning: Thinning, index: Int) -> Bool {
       gap(markers[item], markers[survivor]) < level.spacing
         and (wins(markers, survivor, item)
           or (index > 0 and thinning.levels[index - 1].survivors.has(survivor)))
+    }
+  }
+}
+
+// The same with limits. A waiting marker may also be hidden by one that isn't waiting. But unless
+// it was already visible, it's never the reason that such a one is hidden.
+spec fn only_delays(markers: [Marker], thinning: Thinning, index: Int) -> Bool {
+  opaque
+  level = thinning.levels[index]
+  every item in 0..markers.size {
+    level.survivors.has(item) or any survivor in level.survivors {
+      gap(markers[item], markers[survivor]) < level.spacing
+        and ((index > 0 and thinning.levels[index - 1].survivors.has(survivor))
+          or if is_waiting(markers[item], level) {
+            wins(markers, survivor, item) or not is_waiting(markers[survivor], level)
+          } else {
+            wins(markers, survivor, item) and not is_waiting(markers[survivor], level)
+          })
     }
   }
 }
@@ -491,4 +632,25 @@ proof fn cause_is_fair(markers: [Marker], thinning: Thinning, index: Int) {
   }
 
   claim is_fair(markers, thinning, index)
+}
+
+proof fn cause_only_delays(markers: [Marker], thinning: Thinning, index: Int) {
+  require 0 <= index < thinning.levels.size and thinning.first_levels.size == markers.size
+
+  spec level = thinning.levels[index]
+
+  require hides_only_for_cause(
+    level,
+    index,
+    thinning.first_levels,
+    markers.map(marker => marker.limit),
+  )
+  require every item in 0..markers.size { level.position(item) == markers[item].at }
+  require every a in 0..markers.size {
+    every b in 0..markers.size {
+      (level.point(a).rank < level.point(b).rank) == wins(markers, a, b)
+    }
+  }
+
+  claim only_delays(markers, thinning, index)
 }

@@ -135,6 +135,8 @@ fn sort_spacings(spacings: [Int]) -> List<Int> fails SpacingError {
     is_permutation(result, spacings) and result.sorted((a, b) => a > b)
   }
 
+  claim if succeeds { result.size > 0 }
+
   if spacings.is_empty() { fail :no_spacings }
   if spacings.first_where(spacing => spacing < 0) is some(spacing) { fail :negative(spacing) }
   var widest_first = copy spacings
