@@ -62,6 +62,44 @@ A representative can be less important than an item that it stands for, because 
 
 `thin` sorts the items by importance and by position, and then takes linear time for each level. A million items at twenty spacings took about a second. A level takes about 16 bytes for each of its survivors, so a million items that were visible at all twenty levels took 400 MB in all. A level's methods each do one or two binary searches.
 
+## Letting details wait
+
+Some items are important, but too detailed to label a wide stretch of the line. `thin_with_limits` takes what `thin` does, and then a function that gives an item's *limit*: the widest spacing at which it's worth showing, or none.
+
+```stet
+import local/thinning
+
+data Event { name: Text, year: Int, weight: Int, limit: Int? = none }
+
+fn main() {
+  events = [
+    Event { name: "Apollo program", year: 1961, weight: 6 },
+    Event { name: "Eagle lands", year: 1969, weight: 9, limit: 5 },
+    Event { name: "Skylab", year: 1973, weight: 4 },
+  ]
+
+  timeline = thinning.thin_with_limits(
+    events,
+    event => event.year,
+    (a, b) => a.weight > b.weight,
+    [20, 5],
+    limit_of: event => event.limit,
+  )
+
+  for level in timeline.levels {
+    Console.print("{level.spacing}: {level.survivors.map(item => events[item].name)}")
+  }
+}
+```
+
+That prints `20: ["Apollo program"]` and `5: ["Apollo program", "Eagle lands"]`. Without its limit, the landing would stand for all three at the wider level.
+
+At a level whose spacing is above its limit, an item *waits*. It leaves its room to the items that aren't waiting, and goes to the nearest survivor like any hidden item. At the other levels it takes its turn by its importance, though survivors of wider levels keep their places. A limit doesn't change an item's importance, so a view counts a waiting item and may highlight it.
+
+**A waiting item is shown after all if no survivor is closer to it than the spacing,** since it would otherwise be lost. Such items are added last, from the most important down, so they take no room from the others at that level. They then keep their places at finer levels, like any survivor.
+
+A limit needn't be one of the spacings, and can be 0. A negative one fails with a `LimitError`, which has the first such `item` in your list and its `limit`. A `SpacingError` comes before that.
+
 ## Drawing a screen
 
 `timeline.view(low, high, room, highlights)` shows the window from `low` to `high`, both included. `room` is the least distance that markers need at this zoom, and `highlights` is how many items each marker may name, which can be 0.
@@ -89,15 +127,16 @@ A view doesn't go through the items that are hidden or off the screen. It does a
 
 ## What's proved
 
-For any positions, any spacings and any comparison, even one that contradicts itself:
+For any positions, any spacings, any limits or none, and any comparison, even one that contradicts itself:
 
 - At every level, survivors are at least that level's spacing apart.
 - Every hidden item is closer than the spacing to its representative, and no survivor is nearer. It's listed once, under that survivor alone, and `hidden_count` agrees with the list.
 - `survivors` and `hidden_by` are in order of position, and in your list's order where items share one.
 - An item is visible at its first level and all finer ones, and at no wider one.
 - There's one level for each spacing, widest first. A spacing of 0 shows everything, and a repeated one adds nothing.
-- `thin` fails only for missing or negative spacings, and its error says which, naming the first negative one.
-- `thin` ends and doesn't panic, if the same is true of your two functions and memory doesn't run out. So do a level's methods, for any index in your list. The package says `must not panic`, which `stet add` checks for you.
+- `thin` fails only for missing or negative spacings, and its error says which, naming the first negative one. `thin_with_limits` fails in the same way, and otherwise only for a negative limit, naming the first item that has one.
+- If no limit is below the widest spacing, `thin_with_limits` gives the very same result as `thin`.
+- Both end and don't panic, if the same is true of your functions and memory doesn't run out. So do a level's methods, for any index in your list. The package says `must not panic`, which `stet add` checks for you.
 - A screen accounts for everything on it: each item in the window is a marker or is counted under exactly one, and no item outside the window is counted.
 - Panning never reshuffles the screen: at the same room, an item that's in two windows has the same marker in both.
 - A view's level and markers, and each marker's position, side, count, span and opening level, are as described above. Unless it's cramped, its markers are at least the room apart.
@@ -106,15 +145,16 @@ For any positions, any spacings and any comparison, even one that contradicts it
 
 For any comparison that the items can be sorted by, with ties going to the earlier item whether you write `>` or `>=`:
 
-- An item is hidden only if it's too close to a survivor that's more important, or equally important and earlier, or that was visible at a wider level.
+- An item that isn't waiting is hidden only if it's too close to a survivor that was visible at a wider level, or to one that isn't waiting either and is more important, or equally important and earlier. So a limit only delays, and a waiting item takes no room from the others at the level where it first appears.
+- A waiting item is hidden only if it's too close to a survivor that was visible at a wider level, or isn't waiting, or is more important, or is equally important and earlier.
 - A hidden item that's as near to two survivors goes to the more important one, and then to the earlier.
 - A marker's highlights are its most important counted items, best first.
 
 ### Where the proofs stop
 
-They assume that your two functions have no side effects, and that the standard library, such as its sorts and its binary search, does what it claims. They're checked for the item type in proved.stet, and all that comes after reading the positions and ranking the items is the same code for every type.
+They assume that your functions have no side effects, and that the standard library, such as its sorts and its binary search, does what it claims. They're checked for the item type in proved.stet, and all that comes after reading the positions and limits and ranking the items is the same code for every type.
 
-proved.stet states the main rules again from a caller's side, with definitions of its own. It states the rules on importance for any comparison that puts the items in the order of some weights, and the first two for whole-number weights with `>` and with `>=` as well.
+proved.stet states the main rules again from a caller's side, with definitions of its own. It states the rules on importance for any comparison that puts the items in the order of some weights, and those on who's hidden and who represents it, without limits, for whole-number weights with `>` and with `>=` as well.
 
 A build keeps some of the package's index checks although they're proved never to fail, so your release's report may still count them as places that can panic.
 
@@ -124,11 +164,11 @@ An index that you give to a level's method is checked, and one outside your list
 
 ### What's only tested
 
-- Time and memory. test/large.stet thins a million items in four shapes, and fails at about ten times the usual CPU time, or at 256 MB. It also builds a thousand sparse levels in 6 MB, and asks each finest level about every item within a time limit. A smaller slowdown would pass.
+- Time and memory. test/large.stet thins a million items in four shapes, and in two more with limits, and fails at about ten times the usual CPU time, or at 256 MB. It also builds a thousand sparse levels in 6 MB, and asks each finest level about every item within a time limit. A smaller slowdown would pass. That `thin` is no slower for the package having limits was only measured by hand.
 - The cost of views. test/views.stet draws a thousand screens at each of twenty zooms, for a million items in three shapes, and fails if any thousand take a second of CPU time. leaders.tests limits the table's memory. The time to build the table was only measured by hand.
-- That each position is read once, and the items are ranked once, however many levels there are.
-- That a program which says `must not panic` and `must terminate` can draw a view and be released. slow/importer.sh tries it, and takes too long for the gate.
+- That each position and each limit is read once, and the items are ranked once, however many levels there are.
+- That a program which says `must not panic` and `must terminate` can thin with or without limits, draw a view and be released. slow/importer.sh tries it, and takes too long for the gate.
 - The comparison above for scores that may be NaN.
 - The wording of the error messages, the numbers in a `ViewError`, and the demo.
 
-The tests also compare every answer with a plain model of the spec and of views, with both `>` and `>=` (tests/model.tests).
+The tests also compare every answer with a plain model of the spec, of limits and of views, with both `>` and `>=` (tests/model.tests).
