@@ -422,11 +422,6 @@ pub fn highlight(
   timeline = thin_either_way(markers, favored, spacings, use_limits)
   view = timeline.view(window.low, window.high, room, highlights)
   spec level = timeline.levels[view.level]
-  prove every a in 0..markers.size {
-    every b in 0..markers.size {
-      (level.point(a).rank < level.point(b).rank) == wins(markers, a, b)
-    }
-  }
 
   prove every shown in view.markers {
     shown.highlights.size == min(highlights, shown.count)

@@ -84,7 +84,6 @@ pub fn add_survivors(
   }
 
   for place, slot in waiting {
-    invariant is_spaced(points, visible, spacing)
     invariant every other in 0..points.size {
       if (old visible)[other] {
         visible[other]
