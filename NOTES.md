@@ -8,7 +8,7 @@
 2. Nothing gets lost: at every level, an item is either visible or listed once under one survivor, which is closer to it than the spacing.
 3. Zooming in never takes a marker away: an item is visible from the level where it first appears, at all finer ones, and at no wider one.
 4. Nothing is hidden without cause: an item only gives way to a survivor that's too close. Unless the item is waiting, that survivor was visible at a wider level, or is more important, or is as important and earlier. So a limit only delays.
-5. Equal importance favors the item that's earlier in the caller's list, unless only that one is waiting.
+5. Equal importance favors the item that's earlier in the caller's list, though a waiting item may give way to a later one that isn't waiting.
 6. A screen accounts for everything on it: each item in a view's window is a marker or is counted under exactly one, and no item outside the window is counted.
 7. Panning never reshuffles the screen: at the same room, an item that's in two windows is visible in both, or is counted under the same marker in both.
 8. With no limits, or with none below the widest spacing, every answer is the same as for thinning without limits.

@@ -96,7 +96,7 @@ That prints `20: ["Apollo program"]` and `5: ["Apollo program", "Eagle lands"]`.
 
 At a level whose spacing is above its limit, an item *waits*. It leaves its room to the items that aren't waiting, and goes to the nearest survivor like any hidden item. At the other levels it takes its turn by its importance, though survivors of wider levels keep their places. A limit doesn't change an item's importance, so a view counts a waiting item and may highlight it.
 
-**A waiting item is shown after all if no survivor is closer to it than the spacing,** since it would otherwise be lost. Such items are added last, from the most important down, so they take no room from the others at that level. They then keep their places at finer levels, like any survivor.
+**A waiting item is shown after all if no survivor is closer to it than the spacing,** since it would otherwise be lost. Such items are added last, from the most important down, so at that level they take no room from an item that isn't waiting. They then keep their places at finer levels, like any survivor.
 
 A limit needn't be one of the spacings, and can be 0. A negative one fails with a `LimitError`, which has the first such `item` in your list and its `limit`. A `SpacingError` comes before that.
 
@@ -145,7 +145,7 @@ For any positions, any spacings, any limits or none, and any comparison, even on
 
 For any comparison that the items can be sorted by, with ties going to the earlier item whether you write `>` or `>=`:
 
-- An item that isn't waiting is hidden only if it's too close to a survivor that was visible at a wider level, or to one that isn't waiting either and is more important, or equally important and earlier. So a limit only delays, and a waiting item takes no room from the others at the level where it first appears.
+- An item that isn't waiting is hidden only if it's too close to a survivor that was visible at a wider level, or to one that isn't waiting either and is more important, or equally important and earlier. So a limit only delays, and a waiting item that has to be shown hides none of these at the level where it first appears.
 - A waiting item is hidden only if it's too close to a survivor that was visible at a wider level, or isn't waiting, or is more important, or is equally important and earlier.
 - A hidden item that's as near to two survivors goes to the more important one, and then to the earlier.
 - A marker's highlights are its most important counted items, best first.

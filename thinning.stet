@@ -72,7 +72,8 @@ pub fn thin<T: Any>(
 
 // Thins as `thin` does, but lets an item wait for a closer zoom. `limit_of` gives the widest
 // spacing at which an item is worth showing, or none if it has no limit. At a level that's wider
-// than that, the item leaves its room to the others, and the nearest survivor stands for it.
+// than that, the item leaves its room to the others, and the nearest survivor stands for it. A
+// negative limit is refused, after the errors for spacings.
 //
 // Careful: nothing is ever lost, so a waiting item is shown after all if no survivor is closer to
 // it than the spacing.
