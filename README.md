@@ -127,34 +127,47 @@ A view doesn't go through the items that are hidden or off the screen. It does a
 
 ## What's proved
 
-For any positions, any spacings, any limits or none, and any comparison, even one that contradicts itself:
+These hold for any positions, any spacings, any limits or none, and any comparison, even one that contradicts itself.
 
+Levels:
+
+- There's one level for each spacing, widest first. A spacing of 0 shows everything, and a repeated one adds nothing.
 - At every level, survivors are at least that level's spacing apart.
 - Every hidden item is closer than the spacing to its representative, and no survivor is nearer. It's listed once, under that survivor alone, and `hidden_count` agrees with the list.
 - `survivors` and `hidden_by` are in order of position, and in your list's order where items share one.
 - An item is visible at its first level and all finer ones, and at no wider one.
-- There's one level for each spacing, widest first. A spacing of 0 shows everything, and a repeated one adds nothing.
-- `thin` fails only for missing or negative spacings, and its error says which, naming the first negative one. `thin_with_limits` fails in the same way, and otherwise only for a negative limit, naming the first item that has one.
 - If no limit is below the widest spacing, `thin_with_limits` gives the very same result as `thin`.
-- Both end and don't panic, if the same is true of your functions and memory doesn't run out. So do a level's methods, for any index in your list. The package says `must not panic`, which `stet add` checks for you.
+
+Views:
+
 - A screen accounts for everything on it: each item in the window is a marker or is counted under exactly one, and no item outside the window is counted.
 - Panning never reshuffles the screen: at the same room, an item that's in two windows has the same marker in both.
 - A view's level and markers, and each marker's position, side, count, span and opening level, are as described above. Unless it's cramped, its markers are at least the room apart.
 - A marker has as many highlights as were asked for, or all of its counted items if there are fewer. They're all counted items, and none is repeated.
-- `view` ends and doesn't panic for any request, if memory doesn't run out. It fails only for the three reasons above, and its error is for the first that applies.
 
-For any comparison that the items can be sorted by, with ties going to the earlier item whether you write `>` or `>=`:
+Errors:
 
-- An item that isn't waiting is hidden only if it's too close to a survivor that was visible at a wider level, or to one that isn't waiting either and is more important, or equally important and earlier. So a limit only delays, and a waiting item that has to be shown hides none of these at the level where it first appears.
-- A waiting item is hidden only if it's too close to a survivor that was visible at a wider level, or isn't waiting, or is more important, or is equally important and earlier.
-- A hidden item that's as near to two survivors goes to the more important one, and then to the earlier.
+- `thin` fails only for missing or negative spacings, and its error says which, naming the first negative one. `thin_with_limits` fails in the same way, and otherwise only for a negative limit, naming the first item that has one.
+- `view` fails only for the three reasons above, and its error is for the first that applies.
+- Every call ends and doesn't panic, if the same is true of your functions, and any index that you give to a level is in your list. The package says `must not panic`, which `stet add` checks for you.
+
+The rules on importance also need a comparison that the items can be sorted by. Here an item *beats* another if it's more important, or is equally important and earlier in your list, whether you write `>` or `>=`.
+
+- An item is hidden only if a survivor that's closer than the spacing was visible at a wider level, or took its turn first.
+- At each level, the items that aren't waiting take their turns before those that are. Otherwise, an item goes before any that it beats.
+- A hidden item that's equally near two survivors goes to the one that beats the other.
 - A marker's highlights are its most important counted items, best first.
+
+There are two things about limits that these rules don't promise:
+
+- **That a waiting item is hidden.** It's shown if no survivor is closer than the spacing, which is common where items are sparse. It may then stand for items that aren't waiting, and keep them hidden at finer levels, even if they're more important.
+- **That an item appears once it stops waiting.** A lesser neighbor may have taken the room by then. With the spacings `[20, 10, 5]` in the Apollo example, Skylab appears at 10, and "Eagle lands" never does.
 
 ### Where the proofs stop
 
-They assume that your functions have no side effects, and that the standard library, such as its sorts and its binary search, does what it claims. They're checked for the item type in proved.stet, and all that comes after reading the positions and limits and ranking the items is the same code for every type.
+They assume that your functions have no side effects, that memory doesn't run out, and that the standard library, such as its sorts and its binary search, does what it claims.
 
-proved.stet states the main rules again from a caller's side, with definitions of its own. It states the rules on importance for any comparison that puts the items in the order of some weights, and those on who's hidden and who represents it, without limits, for whole-number weights with `>` and with `>=` as well.
+They're made for one type of item, in proved.stet, which also states the main rules again from a caller's side. Other types use the same code, and only your functions look inside an item.
 
 A build keeps some of the package's index checks although they're proved never to fail, so your release's report may still count them as places that can panic.
 
