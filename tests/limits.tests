@@ -145,6 +145,16 @@ test "a waiting item that has to be shown takes no room at that level, and then 
   expect thin_items(items, [10]).levels[0].survivors == [0, 1]
 }
 
+test "adding a wider zoom doesn't put a detail in its program's place" {
+  program = Item { at: 1961, weight: 6, limit: 50 }
+  landing = Item { at: 1969, weight: 9, limit: 5 }
+  expect thin_items([program, landing], [50, 20, 5]).first_levels == [0, 2]
+
+  result = thin_items([program, landing], [100, 50, 20, 5])
+  expect result.first_levels == [0, 3]
+  expect groups(result.levels[each(0..3)]) == [(0, [1])]
+}
+
 test "no items give empty levels" { expect thin_items([], [10]).levels[0].survivors == [] }
 
 test "each limit is read once, however many levels there are" {
