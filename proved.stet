@@ -185,7 +185,19 @@ pub fn let_details_wait(markers: [Marker], favored: Comparison, spacings: [Int])
 
   claim succeeds == can_thin(markers, spacings, true)
   claim if succeeds {
-    every index in 0..result.levels.size { only_delays(markers, result, index) }
+    every index in 0..result.levels.size { is_fair_with_limits(markers, result, index) }
+  }
+
+  // No detail takes its program's place, however important it is and however wide the widest zoom.
+  claim if succeeds {
+    every program in 0..markers.size {
+      if is_among_details(markers, program, result.levels[0]) { result.first_levels[program] == 0 }
+    }
+  }
+
+  // If the limits that make markers wait are all the same, importance alone orders those that do.
+  claim if succeeds and has_one_limit(markers, result.levels[0]) {
+    every index in 0..result.levels.size { is_fair_with_one_limit(markers, result, index) }
   }
 
   claim if succeeds {
@@ -201,9 +213,11 @@ pub fn let_details_wait(markers: [Marker], favored: Comparison, spacings: [Int])
     }
   }
 
-  prove every index in 0..built.levels.size { only_delays(markers, built, index) } by {
-    cause_only_delays(markers, built, index)
+  prove every index in 0..built.levels.size { is_fair_with_limits(markers, built, index) } by {
+    cause_is_fair_with_limits(markers, built, index)
   }
+
+  prove built.levels.size > 0 and is_fair_with_limits(markers, built, 0)
 
   built
 }
@@ -454,6 +468,29 @@ spec fn is_waiting(marker: Marker, level: Level) -> Bool {
   marker.limit is some(limit) and limit < level.spacing
 }
 
+// Whether b has a limit, and a has a wider one or none.
+spec fn is_broader(a: Marker, b: Marker) -> Bool {
+  b.limit is some(narrow) and if a.limit is some(wide) { wide > narrow }
+}
+
+// Whether every other marker that's too close to this one is waiting, and has a narrower limit.
+spec fn is_among_details(markers: [Marker], program: Int, level: Level) -> Bool {
+  every other, marker in markers {
+    if other != program and gap(markers[program], marker) < level.spacing {
+      is_waiting(marker, level) and is_broader(markers[program], marker)
+    }
+  }
+}
+
+// Whether the markers that wait at this level all have the same limit.
+spec fn has_one_limit(markers: [Marker], level: Level) -> Bool {
+  every a in markers {
+    every b in markers {
+      if is_waiting(a, level) and is_waiting(b, level) { a.limit == b.limit }
+    }
+  }
+}
+
 spec fn gap(a: Marker, b: Marker) -> Int {
   if a.at < b.at { b.at - a.at } else { a.at - b.at }
 }
@@ -494,9 +531,28 @@ spec fn is_fair(markers: [Marker], thinning: Thinning, index: Int) -> Bool {
   }
 }
 
-// The same with limits. A waiting marker may also be hidden by one that isn't waiting. But unless
-// it was already visible, it's never the reason that such a one is hidden.
-spec fn only_delays(markers: [Marker], thinning: Thinning, index: Int) -> Bool {
+// The same with limits. A waiting marker gives way to one with no limit or a wider one, and to one
+// with the same limit that beats it. Unless it was already visible, it's never the reason that a
+// marker that isn't waiting is hidden.
+spec fn is_fair_with_limits(markers: [Marker], thinning: Thinning, index: Int) -> Bool {
+  opaque
+  level = thinning.levels[index]
+  every item in 0..markers.size {
+    level.survivors.has(item) or any survivor in level.survivors {
+      gap(markers[item], markers[survivor]) < level.spacing
+        and ((index > 0 and thinning.levels[index - 1].survivors.has(survivor))
+          or if is_waiting(markers[item], level) {
+            is_broader(markers[survivor], markers[item])
+              or (markers[survivor].limit == markers[item].limit and wins(markers, survivor, item))
+          } else {
+            wins(markers, survivor, item) and not is_waiting(markers[survivor], level)
+          })
+    }
+  }
+}
+
+// The same where it only matters whether a marker waits, and not what its limit is.
+spec fn is_fair_with_one_limit(markers: [Marker], thinning: Thinning, index: Int) -> Bool {
   opaque
   level = thinning.levels[index]
   every item in 0..markers.size {
@@ -629,7 +685,7 @@ proof fn cause_is_fair(markers: [Marker], thinning: Thinning, index: Int) {
   claim is_fair(markers, thinning, index)
 }
 
-proof fn cause_only_delays(markers: [Marker], thinning: Thinning, index: Int) {
+proof fn cause_is_fair_with_limits(markers: [Marker], thinning: Thinning, index: Int) {
   require 0 <= index < thinning.levels.size and thinning.first_levels.size == markers.size
 
   spec level = thinning.levels[index]
@@ -647,5 +703,5 @@ proof fn cause_only_delays(markers: [Marker], thinning: Thinning, index: Int) {
     }
   }
 
-  claim only_delays(markers, thinning, index)
+  claim is_fair_with_limits(markers, thinning, index)
 }

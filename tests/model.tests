@@ -23,7 +23,9 @@ fn plain_first_levels(markers: [Marker], limits: [Int?], widest_first: [Int]) ->
   for level, spacing in widest_first {
     // Nothing may be lost, so an item that waits is still kept if no survivor can stand for it.
     ready = most_important_first.filter(item => not waits(limits, item, spacing))
-    waiting = most_important_first.filter(item => waits(limits, item, spacing))
+    waiting = indexes
+      .filter(item => waits(limits, item, spacing))
+      .sorted_by(item => (-(limits[item] else panic("it waits")), ~markers[item].weight, item))
     for item in ready + waiting {
       if first_levels[item] is none and kept.all(other => gap(markers[item], other) >= spacing) {
         first_levels[item] = level
@@ -269,4 +271,16 @@ test "limits agree with the model on crowded lines with many ties, and so do the
     ends = (rng.between(-70, 70), rng.between(-70, 70))
     expect_plain_view(markers, spacings, ends, rng.below(32), highlights: rng.below(8), limits)
   }
+}
+
+test "limits agree with the model when items share a few limits, and a zoom is wider than those" {
+  var rng = random.new(each(0..100))
+  markers = List.filled_by(rng.below(80), _ => {
+    Marker { at: rng.between(-100, 100), weight: rng.below(5) }
+  })
+
+  kinds = List.filled_by(rng.between(1, 3), _ => rng.below(30))
+  limits: List<Int?> = markers.map(_ => kinds[rng.below(kinds.size)])
+  spacings = List.filled_by(rng.below(5), _ => rng.below(30)) + [rng.between(30, 60)]
+  expect_agreement(markers, spacings, limits)
 }
