@@ -96,7 +96,9 @@ That prints `20: ["Apollo program"]` and `5: ["Apollo program", "Eagle lands"]`.
 
 At a level whose spacing is above its limit, an item *waits*. It leaves its room to the items that aren't waiting, and goes to the nearest survivor like any hidden item. At the other levels it takes its turn by its importance, though survivors of wider levels keep their places. A limit doesn't change an item's importance, so a view counts a waiting item and may highlight it.
 
-**A waiting item is shown after all if no survivor is closer to it than the spacing,** since it would otherwise be lost. Such items are added last, from the most important down, so at that level they take no room from an item that isn't waiting. They then keep their places at finer levels, like any survivor.
+**A waiting item is shown after all if no survivor is closer to it than the spacing,** since it would otherwise be lost. Such items are added last, so at that level they take no room from an item that isn't waiting. They then keep their places at finer levels, like any survivor.
+
+Among waiting items, the one with the wider limit goes first, and importance only decides between equal limits. So if "Apollo program" has the limit 50 and you add the spacing 100, where both wait, it's still the marker, and the landing isn't. Limits are compared as you gave them, whether or not a spacing lies between them, so give items of one kind the same limit. Among items that aren't waiting, limits make no difference.
 
 A limit needn't be one of the spacings, and can be 0. A negative one fails with a `LimitError`, which has the first such `item` in your list and its `limit`. A `SpacingError` comes before that.
 
@@ -154,7 +156,9 @@ Errors:
 The rules on importance also need a comparison that the items can be sorted by. Here an item *beats* another if it's more important, or is equally important and earlier in your list, whether you write `>` or `>=`.
 
 - An item is hidden only if a survivor that's closer than the spacing was visible at a wider level, or took its turn first.
-- At each level, the items that aren't waiting take their turns before those that are. Otherwise, an item goes before any that it beats.
+- At each level, the items that aren't waiting take their turns before those that are. Of two that are waiting, the one with the wider limit goes first. Otherwise, an item goes before any that it beats.
+- An item that has only its details near it is visible at every level, however important they are. *Near* is closer than the widest spacing. A *detail* waits at that spacing, and has a narrower limit than the item, if the item has one.
+- If the limits below the widest spacing are all the same, the waiting items go by importance alone.
 - A hidden item that's equally near two survivors goes to the one that beats the other.
 - A marker's highlights are its most important counted items, best first.
 

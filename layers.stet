@@ -8,7 +8,7 @@ import ./level { Level, group_around }
 import ./limits { Limits }
 import ./line { Line, Point, Run, distance }
 import ./ranking { has_each_item_once }
-import ./selection { add_survivors, gave_way, goes_before, is_spaced }
+import ./selection { add_survivors, gave_way, goes_before, is_spaced, queue_by_limit }
 
 pub type Thinning {
   // One level for each spacing, with the widest first.
@@ -47,6 +47,7 @@ pub fn build_levels(positions: [Int], order: [Size], spacings: [Int], limits: Li
 
   line = Frozen.of(Line.new(positions, order))
   queue = order.map(item => line.slots[item])
+  waiting_queue = queue_by_limit(line.points, queue, limits)
   var visible = List.filled(positions.size, false)
   var levels = List<Level>(), first_levels: List<Size?> = List.filled(positions.size, none)
   for index, spacing in spacings {
@@ -74,7 +75,7 @@ pub fn build_levels(positions: [Int], order: [Size], spacings: [Int], limits: Li
 
     spec was_visible = visible
     spec earlier = first_levels
-    add_survivors(line.points, queue, spacing, limits, edit visible)
+    add_survivors(line.points, queue, waiting_queue, spacing, limits, edit visible)
     level = group_around(line, spacing, visible)
     note_newcomers(level.survivors, index, edit first_levels)
 

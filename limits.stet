@@ -54,11 +54,18 @@ pub fn Limits.read<T: Any>(items: [T], limit_of: fn(T) -> Int?, widest: Int) -> 
   Limits { by_item }
 }
 
+// An item's limit, if it's one that can make the item wait.
+pub fn Limits.of(self, item: Size) -> Int? {
+  claim result == limit_at(@by_item, item)
+
+  if item < @by_item.size { @by_item[item] } else { none }
+}
+
 // Whether an item waits at a level that has this spacing.
 pub fn Limits.delays(self, item: Size, spacing: Int) -> Bool {
   claim result == waits(@by_item, item, spacing)
 
-  item < @by_item.size and @by_item[item] is some(limit) and spacing > limit
+  @of(item) is some(limit) and spacing > limit
 }
 
 // The rest are definitions for the claims, and are never compiled.
@@ -69,7 +76,7 @@ pub spec fn waits(limits: [Int?], item: Int, spacing: Int) -> Bool {
 
 pub spec fn is_negative(limit: Int?) -> Bool { limit is some(given) and given < 0 }
 
-spec fn limit_at(limits: [Int?], item: Int) -> Int? {
+pub spec fn limit_at(limits: [Int?], item: Int) -> Int? {
   if 0 <= item < limits.size { limits[item] } else { none }
 }
 

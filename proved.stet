@@ -188,7 +188,7 @@ pub fn let_details_wait(markers: [Marker], favored: Comparison, spacings: [Int])
     every index in 0..result.levels.size { is_fair_with_limits(markers, result, index) }
   }
 
-  // No detail takes its program's place, however important it is and however wide the widest zoom.
+  // A program that has only its details near it is never hidden, however important they are.
   claim if succeeds {
     every program in 0..markers.size {
       if is_among_details(markers, program, result.levels[0]) { result.first_levels[program] == 0 }

@@ -11,7 +11,7 @@ must not panic
 
 import ./layers { hides_only_for_cause }
 import ./level as zoom_level
-import ./limits as item_limits { Limits, is_negative, waits }
+import ./limits as item_limits { Limits, is_negative, limit_at, waits }
 import ./ranking { is_consistent, outranks }
 
 pub type Thinning = layers.Thinning
@@ -76,7 +76,8 @@ pub fn thin<T: Any>(
 // negative limit is refused, after the errors for spacings.
 //
 // Careful: nothing is ever lost, so a waiting item is shown after all if no survivor is closer to
-// it than the spacing.
+// it than the spacing. Among waiting items, the wider limit goes first, and importance only decides
+// between equal limits.
 pub fn thin_with_limits<T: Any>(
   items: [T],
   position_of: fn(T) -> Int,
@@ -176,11 +177,14 @@ spec fn has_ranks<T: Exact>(
   }
 }
 
-// Two lists of limits give the same causes at a level if they make the same items wait there.
+// Two lists of limits give the same causes at a level if they make the same items wait there, and
+// agree on those items' limits.
 proof fn same_waits(level: Level, index: Int, first_levels: [Size?], kept: [Int?], given: [Int?]) {
   require level.item_count() == first_levels.size
   require every item in 0..first_levels.size {
-    waits(kept, item, level.spacing) == waits(given, item, level.spacing)
+    if waits(kept, item, level.spacing) or waits(given, item, level.spacing) {
+      limit_at(kept, item) == limit_at(given, item)
+    }
   }
 
   require hides_only_for_cause(level, index, first_levels, kept)

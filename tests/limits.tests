@@ -129,7 +129,7 @@ test "a waiting item is shown if no survivor is closer than the spacing" {
   expect thin_items(near, [20, 10, 3]).first_levels == [0, 1]
 }
 
-test "if every item waits, the most important ones stand for the rest" {
+test "if every item waits with the same limit, the most important ones stand for the rest" {
   items = [(0, 1), (2, 9), (4, 9), (30, 2)].map(((at, weight)) => Item { at, weight, limit: 0 })
   expect groups(thin_items(items, [10]).levels[0]) == [(1, [0, 2]), (3, [])]
 }
@@ -153,6 +153,66 @@ test "adding a wider zoom doesn't put a detail in its program's place" {
   result = thin_items([program, landing], [100, 50, 20, 5])
   expect result.first_levels == [0, 3]
   expect groups(result.levels[each(0..3)]) == [(0, [1])]
+}
+
+// Each triple is a position, a weight and a limit.
+fn limited(triples: [(Int, Int, Int)]) -> List<Item> {
+  triples.map(((at, weight, limit)) => Item { at, weight, limit })
+}
+
+test "waiting items go by the wider limit, then by importance, and then by the caller's order" {
+  items = limited([(0, 1, 4), (2, 5, 4), (4, 5, 4), (6, 9, 3)])
+  expect groups(thin_items(items, [10]).levels[0]) == [(1, [0, 2, 3])]
+}
+
+test "a waiting item gives way to one with a wider limit that's as important and later" {
+  result = thin_items(limited([(0, 5, 2), (3, 5, 5)]), [10, 2])
+  expect groups(result.levels[0]) == [(1, [0])]
+  expect result.levels[1].survivors == [0, 1]
+}
+
+test "limits are compared as they were given, but only among items that are waiting" {
+  items = limited([(0, 9, 6), (3, 1, 9)])
+  expect thin_items(items, [20, 5]).levels.map(level => level.survivors) == [[1], [1]]
+  expect thin_items(items, [5]).levels[0].survivors == [0]
+}
+
+test "limits are compared exactly at both ends of their range" {
+  top = Int.max_value()
+  items = limited([(0, 9, 0), (1, 5, top - 2), (2, 1, top - 1)])
+  expect thin_items(items, [top]).levels[0].survivors == [2]
+}
+
+test "a waiting item that's hidden takes no room from one with a narrower limit" {
+  items = [Item { at: 0, weight: 1 }] + limited([(25, 9, 2), (30, 2, 10), (12, 8, 15)])
+  result = thin_items(items, [20, 10, 2])
+  expect result.first_levels == [0, 2, 0, 1]
+  expect groups(result.levels[0]) == [(0, [3]), (2, [1])]
+}
+
+test "representatives and highlights go by importance, and never by limits" {
+  result = thin_items(limited([(0, 1, 8), (10, 5, 4), (5, 7, 2), (9, 9, 1), (8, 2, 3)]), [10])
+  expect groups(result.levels[0]) == [(0, []), (1, [2, 4, 3])]
+  expect result.view(0, 10, room: 10, highlights: 3).markers == [
+    ViewMarker {
+      item: 0,
+      position: 0,
+      side: :inside,
+      count: 0,
+      span: none,
+      highlights: [],
+      opens_at: none,
+    },
+    ViewMarker {
+      item: 1,
+      position: 10,
+      side: :inside,
+      count: 3,
+      span: Span { low: 5, high: 9 },
+      highlights: [3, 2, 4],
+      opens_at: none,
+    },
+  ]
 }
 
 test "no items give empty levels" { expect thin_items([], [10]).levels[0].survivors == [] }
