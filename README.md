@@ -100,6 +100,8 @@ At a level whose spacing is above its limit, an item *waits*. It leaves its room
 
 Among waiting items, the one with the wider limit goes first, and importance only decides between equal limits. So if "Apollo program" has the limit 50 and you add the spacing 100, where both wait, it's still the marker, and the landing isn't. Limits are compared as you gave them, whether or not a spacing lies between them, so give items of one kind the same limit. Among items that aren't waiting, limits make no difference.
 
+The items that have limits are sorted by them once, however many levels there are. For a million items that added up to about 70 ms.
+
 A limit needn't be one of the spacings, and can be 0. A negative one fails with a `LimitError`, which has the first such `item` in your list and its `limit`. A `SpacingError` comes before that.
 
 ## Drawing a screen
@@ -181,7 +183,7 @@ An index that you give to a level's method is checked, and one outside your list
 
 ### What's only tested
 
-- Time and memory. test/large.stet thins a million items in four shapes, and in two more with limits, and fails at about ten times the usual CPU time, or at 256 MB. It also builds a thousand sparse levels in 6 MB, and asks each finest level about every item within a time limit. A smaller slowdown would pass. That `thin` is no slower for the package having limits was only measured by hand.
+- Time and memory. test/large.stet thins a million items in four shapes, and in three more with limits, one where they all differ, and fails at about ten times the usual CPU time, or at 256 MB. It also builds a thousand sparse levels in 6 MB, and asks each finest level about every item within a time limit. A smaller slowdown would pass. That `thin` is no slower for the package having limits, and that limits which all differ at most about double the time, were only measured by hand.
 - The cost of views. test/views.stet draws a thousand screens at each of twenty zooms, for a million items in three shapes, and fails if any thousand take a second of CPU time. leaders.tests limits the table's memory. The time to build the table was only measured by hand.
 - That each position and each limit is read once, and the items are ranked once, however many levels there are.
 - That a program which says `must not panic` and `must terminate` can thin with or without limits, draw a view and be released. slow/importer.sh tries it, and takes too long for the gate.

@@ -87,6 +87,9 @@ fn varied_limit(marker: Marker) -> Int? {
 
 fn zero_limit(_marker: Marker) -> Int? { 0 }
 
+// Different weights below `count` get different limits, in an order that's unlike theirs.
+fn shuffled_limit(marker: Marker) -> Int? { marker.weight * 7919 % count }
+
 // Each time limit is about ten times what the work took, to leave room for a slower machine.
 fn main() {
   spacings = List.filled_by(20, level => 1 << (24 - level))
@@ -94,11 +97,13 @@ fn main() {
   scattered =
     List.filled_by(count, _ => Marker { at: rng.below(1 << 28), weight: rng.below(count) })
   run("scattered", scattered, spacings, 10s)
-  run("rising", List.filled_by(count, i => Marker { at: i * 32, weight: i }), spacings, 4s)
+  rising = List.filled_by(count, i => Marker { at: i * 32, weight: i })
+  run("rising", rising, spacings, 4s)
   run("all in one place", List.filled(count, Marker { at: 0, weight: 0 }), spacings, 2s)
   run("all visible", scattered, [0], 4s)
   run("half have limits", scattered, spacings, 10s, limit_of: varied_limit)
   run("all wait", scattered, spacings, 12s, limit_of: zero_limit)
+  run("limits all differ", rising, spacings, 4s, limit_of: shuffled_limit)
 
   // These levels have at most 16 survivors each. If a level kept even a byte for each item, they'd
   // take 20 MB.
