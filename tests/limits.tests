@@ -105,6 +105,16 @@ test "a survivor keeps its place when a more important item stops waiting" {
   expect thin_items(items, [20, 10, 3]).first_levels == [0, 2]
 }
 
+test "a limit can hide an item for good, as in the README's Apollo example" {
+  items = [
+    Item { at: 1961, weight: 6 },
+    Item { at: 1969, weight: 9, limit: 5 },
+    Item { at: 1973, weight: 4 },
+  ]
+  expect thin_items(items, [20, 5]).first_levels == [0, 1, none]
+  expect thin_items(items, [20, 10, 5]).first_levels == [0, none, 1]
+}
+
 test "an item with the limit 0 waits for a spacing of 0" {
   items = [Item { at: 0, weight: 1 }, Item { at: 1, weight: 9, limit: 0 }]
   result = thin_items(items, [5, 2])
@@ -143,6 +153,17 @@ test "a waiting item that has to be shown takes no room at that level, and then 
   result = thin_items(items, [20, 10])
   expect groups(result.levels[each(0, 1)]) == [(0, []), (2, [1])]
   expect thin_items(items, [10]).levels[0].survivors == [0, 1]
+}
+
+test "a waiting item that's shown can keep out a more important item that has no limit" {
+  items = [
+    Item { at: 0, weight: 9 },
+    Item { at: 19, weight: 8 },
+    Item { at: 21, weight: 1, limit: 0 },
+  ]
+  result = thin_items(items, [20, 10, 3])
+  expect result.levels[each(0..3)].survivors == [0, 2]
+  expect result.first_levels == [0, none, 0]
 }
 
 test "adding a wider zoom doesn't put a detail in its program's place" {
