@@ -35,7 +35,10 @@ That prints `launch (before) +1 ["patch"]` and `review (inside) +0 []`. The laun
 
 `thin(items, position_of, is_more_important, spacings)` starts with the widest spacing, and keeps each item that has enough room, from the most important down. Each narrower level keeps those survivors and adds more. Of two items that are equally important, the one that's earlier in the list wins, whether you compare with `>` or `>=`.
 
-**The comparison must be one that you could sort by, and `thin` can't tell if it isn't.** Markers are then still spaced and nothing is lost, but the wrong ones may survive, anywhere on the line, and a view may highlight the wrong ones. One NaN among float scores is enough, since `>` makes it tie with everything. If a score can be NaN, compare with `a.score > b.score or b.score.is_nan()`, which makes those items the least important. Give a missing score a place in the order too.
+**The comparison must be one that you could sort by, and `thin` can't tell if it isn't.** Markers are then still spaced and nothing is lost, but the wrong ones may survive, anywhere on the line, and a view may highlight the wrong ones. There are two common traps:
+
+- **A margin,** as in `a.score > b.score + 5`. There 10 ties with 14, and 14 with 18, but 18 beats 10, so an item that scores 10 can hide one that scores 18. To let close scores tie, compare them in bands, with `a.score.floor_div(5) > b.score.floor_div(5)`. The scores 10 to 14 then tie, and 15 beats them all.
+- **A NaN.** One among float scores is enough, since `>` makes it tie with everything. If a score can be NaN, compare with `a.score > b.score or b.score.is_nan()`, which makes those items the least important. Give a missing score a place in the order too.
 
 Items may be of any type, and a position may be any Int. Items and spacings may come in any order. A spacing of 0 shows everything. The call fails with a `SpacingError` if there are no spacings, or if one is negative.
 
@@ -187,7 +190,7 @@ An index that you give to a level's method is checked, and one outside your list
 - The cost of views. test/views.stet draws a thousand screens at each of twenty zooms, for a million items in three shapes, and fails if any thousand take a second of CPU time. leaders.tests limits the table's memory. The time to build the table was only measured by hand.
 - That each position and each limit is read once, and the items are ranked once, however many levels there are.
 - That a program which says `must not panic` and `must terminate` can thin with or without limits, draw a view and be released. slow/importer.sh tries it, and takes too long for the gate.
-- The comparison above for scores that may be NaN.
+- The comparisons above for scores in bands, and for scores that may be NaN.
 - The wording of the error messages, the numbers in a `ViewError`, and the demo.
 
 The tests also compare every answer with a plain model of the spec, of limits and of views, with both `>` and `>=` (tests/model.tests).

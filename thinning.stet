@@ -40,8 +40,9 @@ SpacingError is Shown {
 // `is_more_important(a, b)` compares as it would for a sort. Where it favors neither item, or both,
 // the one that's earlier in the list wins. The items and the spacings may be in any order.
 //
-// Careful: if the items can't be sorted by the comparison, as with `>` on floats when one is NaN,
-// an item may give way to a less important one, and no error says so.
+// Careful: if the items can't be sorted by the comparison, as with a margin (`a > b + 5`) or with
+// `>` on floats when one is NaN, an item may give way to a less important one, and no error says
+// so.
 pub fn thin<T: Any>(
   items: [T],
   position_of: fn(T) -> Int,

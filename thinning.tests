@@ -46,6 +46,21 @@ test "ties go the same way when the comparison is >=" {
   expect result.levels[0].hidden_by(0) == [1, 3]
 }
 
+test "a comparison with a margin is accepted, but it's bands that let close scores tie safely" {
+  markers = [(0, 10), (1000, 14), (1, 18)].map(((at, weight)) => Marker { at, weight })
+  by_margin = thin(markers, marker => marker.at, (a, b) => a.weight > b.weight + 5, [10])
+  expect by_margin.levels[0].survivors.size == 2
+
+  by_band = thin(
+    markers,
+    marker => marker.at,
+    (a, b) => a.weight.floor_div(5) > b.weight.floor_div(5),
+    [10],
+  )
+  expect by_band.levels[0].survivors == [2, 1]
+  expect by_band.levels[0].hidden_by(2) == [0]
+}
+
 test "the spacings may come in any order, and a repeated one adds a level with nothing new" {
   result = thin_pairs([(0, 2), (5, 1)], [5, 10, 5])
   expect result.levels.map(level => level.spacing) == [10, 5, 5]

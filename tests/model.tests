@@ -187,6 +187,15 @@ test "the README's comparison for scores that may be NaN makes those the least i
   expect_plain_answer(result, markers, [25, 6])
 }
 
+test "the README's comparison in bands ties the scores of each band, below 0 as well" {
+  var rng = random.new(each(0..20))
+  bands = List.filled_by(60, _ => Marker { at: rng.below(200), weight: rng.between(-2, 2) })
+  scored = bands.map(band => Marker { at: band.at, weight: band.weight * 5 + rng.below(5) })
+  result =
+    thin(scored, item => item.at, (a, b) => a.weight.floor_div(5) > b.weight.floor_div(5), [25, 6])
+  expect_plain_answer(result, bands, [25, 6])
+}
+
 test "a comparison that contradicts itself still leaves every item spaced or represented" {
   var rng = random.new(each(0..20))
   positions = List.filled_by(60, _ => rng.below(200))
