@@ -88,7 +88,7 @@ fn varied_limit(marker: Marker) -> Int? {
 fn zero_limit(_marker: Marker) -> Int? { 0 }
 
 // Different weights below `count` get different limits, in an order that's unlike theirs.
-fn shuffled_limit(marker: Marker) -> Int? { marker.weight * 7919 % count }
+fn shuffled_limit(marker: Marker) -> Int? { marker.weight.floor_mod(count) * 7919 % count }
 
 // Each time limit is about ten times what the work took, to leave room for a slower machine.
 fn main() {
