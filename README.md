@@ -103,7 +103,7 @@ At a level whose spacing is above its limit, an item *waits*. It leaves its room
 
 Among waiting items, the one with the wider limit goes first, and importance only decides between equal limits. So if "Apollo program" has the limit 50 and you add the spacing 100, where both wait, it's still the marker, and the landing isn't. Limits are compared as you gave them, whether or not a spacing lies between them, so give items of one kind the same limit. Among items that aren't waiting, limits make no difference.
 
-The items that have limits are sorted by them once, however many levels there are. For a million items that added up to about 70 ms.
+The items that have limits are sorted by them once, however many levels there are. For a million items, that cost at most about 70 ms.
 
 A limit needn't be one of the spacings, and can be 0. A negative one fails with a `LimitError`, which has the first such `item` in your list and its `limit`. A `SpacingError` comes before that.
 
