@@ -6,22 +6,22 @@ import ./line { Line, Point, Run }
 // A run that's still to be listed, with its most important slot and that slot's rank.
 data Candidate { run: Run, leader: Size, rank: Size }
 
-// Returns up to `limit` slots from two runs, with the most important first.
+// Returns up to `wanted` slots from two runs, with the most important first.
 //
 // The best slot that's left is the leader of one of the runs. Taking it splits that run in two.
-pub fn best_slots(line: Line, left: Run, right: Run, limit: Int) -> List<Size> {
-  proved require left.end <= right.start and limit >= 0
+pub fn best_slots(line: Line, left: Run, right: Run, wanted: Int) -> List<Size> {
+  proved require left.end <= right.start and wanted >= 0
   proved require left.end <= line.points.size and right.end <= line.points.size
-  claim result.size == min(limit, left.size() + right.size())
+  claim result.size == min(wanted, left.size() + right.size())
   claim are_best_of(line.points, left, right, result)
 
   var slots = List<Size>(), candidates = Heap<Candidate>()
   offer(line, left, edit candidates)
   offer(line, right, edit candidates)
-  while slots.size < limit {
-    invariant slots.size <= limit and is_heap_by_rank(candidates.items())
+  while slots.size < wanted {
+    invariant slots.size <= wanted and is_heap_by_rank(candidates.items())
     invariant slots.size + total_size(candidates.items()) == left.size() + right.size()
-    invariant every candidate in candidates.items() { is_true(line.points, candidate) }
+    invariant every candidate in candidates.items() { has_true_leader(line.points, candidate) }
     invariant are_best_of(line.points, left, right, slots)
 
     // Each slot that's still to be listed is in one candidate, and no other slot is in any.
@@ -30,18 +30,18 @@ pub fn best_slots(line: Line, left: Run, right: Run, limit: Int) -> List<Size> {
         == if (left.has(slot) or right.has(slot)) and not slots.has(slot) { 1 } else { 0 }
     }
 
-    decreases limit - slots.size
+    decreases wanted - slots.size
 
-    spec waiting = candidates.items()
+    spec before_pop = candidates.items()
     best = candidates.pop((a, b) => a.rank < b.rank) else break
-    prove holders(waiting, best.leader) > 0
+    prove holders(before_pop, best.leader) > 0
     prove every slot in 0..line.points.size {
-      holders(waiting, slot)
+      holders(before_pop, slot)
         == holders(candidates.items(), slot) + if best.run.has(slot) { 1 } else { 0 }
     }
 
     prove every slot in 0..line.points.size {
-      holders(waiting, slot) == 0 or best.rank <= line.points[slot].rank
+      holders(before_pop, slot) == 0 or best.rank <= line.points[slot].rank
     }
 
     prove every slot in 0..line.points.size {
@@ -58,9 +58,9 @@ pub fn best_slots(line: Line, left: Run, right: Run, limit: Int) -> List<Size> {
 
 fn offer(line: Line, run: Run, edit candidates: Heap<Candidate>) {
   proved require run.end <= line.points.size and is_heap_by_rank(candidates.items())
-  proved require every candidate in candidates.items() { is_true(line.points, candidate) }
+  proved require every candidate in candidates.items() { has_true_leader(line.points, candidate) }
   claim is_heap_by_rank(candidates.items())
-  claim every candidate in candidates.items() { is_true(line.points, candidate) }
+  claim every candidate in candidates.items() { has_true_leader(line.points, candidate) }
   claim total_size(candidates.items()) == total_size((old candidates).items()) + run.size()
   claim every slot in 0..line.points.size {
     holders(candidates.items(), slot)
@@ -97,7 +97,7 @@ spec fn is_heap_by_rank(candidates: [Candidate]) -> Bool {
   is_heap(candidates, (a, b) => a.rank < b.rank)
 }
 
-spec fn is_true(points: [Point], candidate: Candidate) -> Bool {
+spec fn has_true_leader(points: [Point], candidate: Candidate) -> Bool {
   leads(points, candidate.run.start, candidate.run.end, candidate.leader)
     and candidate.rank == points[candidate.leader].rank
 }

@@ -4,24 +4,24 @@
 import ./layers { has_true_highlights, hides_only_for_cause }
 import ./thinning { Level, Span, Thinning, View, ViewMarker, thin, thin_with_limits }
 
-pub data Marker { id: Int, at: Int, weight: Int, limit: Int? }
+pub data Item { id: Int, at: Int, weight: Int, limit: Int? }
 
 // A comparison as a table of the pairs of ids that it says yes to. Every comparison of a list of
-// markers can be written this way, including one that contradicts itself.
+// items can be written this way, including one that contradicts itself.
 pub type Comparison = Set<(Int, Int)>
 
 // A rule that's proved of this holds both with limits and without.
 fn thin_either_way(
-  markers: [Marker],
+  items: [Item],
   favored: Comparison,
   spacings: [Int],
   use_limits: Bool,
 ) -> Thinning {
-  claim if succeeds and follows_weights(markers, favored) {
+  claim if succeeds and follows_weights(items, favored) {
     every level in result.levels {
-      every a in 0..markers.size {
-        every b in 0..markers.size {
-          (level.point(a).rank < level.point(b).rank) == wins(markers, a, b)
+      every a in 0..items.size {
+        every b in 0..items.size {
+          (level.point(a).rank < level.point(b).rank) == wins(items, a, b)
         }
       }
     }
@@ -29,39 +29,39 @@ fn thin_either_way(
 
   if use_limits {
     thin_with_limits(
-      markers,
-      marker => marker.at,
+      items,
+      item => item.at,
       (a, b) => favored.has((a.id, b.id)),
       spacings,
-      marker => marker.limit,
+      item => item.limit,
     )
   } else {
-    thin(markers, marker => marker.at, (a, b) => favored.has((a.id, b.id)), spacings)
+    thin(items, item => item.at, (a, b) => favored.has((a.id, b.id)), spacings)
   }
 }
 
 pub fn thin_by_any_comparison(
-  markers: [Marker],
+  items: [Item],
   favored: Comparison,
   spacings: [Int],
   use_limits: Bool,
 ) -> Thinning {
   claim never panics
   claim terminates
-  claim succeeds == can_thin(markers, spacings, use_limits)
+  claim succeeds == can_thin(items, spacings, use_limits)
   claim if succeeds {
-    every level in result.levels { is_uncrowded(markers, level) }
+    every level in result.levels { is_uncrowded(items, level) }
   }
 
   claim if succeeds {
     every level in result.levels {
-      every item in 0..markers.size {
+      every item in 0..items.size {
         survivor = level.representative(item)
         level.survivors.has(survivor)
           and if level.survivors.has(item) {
             survivor == item
           } else {
-            gap(markers[item], markers[survivor]) < level.spacing
+            gap(items[item], items[survivor]) < level.spacing
               and level.hidden_by(survivor).has(item)
           }
       }
@@ -71,153 +71,152 @@ pub fn thin_by_any_comparison(
   // No survivor is nearer to an item than its representative is.
   claim if succeeds {
     every level in result.levels {
-      every item in 0..markers.size {
+      every item in 0..items.size {
         every other in level.survivors {
-          gap(markers[item], markers[level.representative(item)])
-            <= gap(markers[item], markers[other])
+          gap(items[item], items[level.representative(item)]) <= gap(items[item], items[other])
         }
       }
     }
   }
 
   claim if succeeds { is_nested(result) }
-  claim if succeeds { has_true_first_levels(markers, result) }
+  claim if succeeds { has_true_first_levels(items, result) }
 
   // A spacing of 0 shows everything.
   claim if succeeds {
     every level in result.levels {
-      level.spacing > 0 or every item in 0..markers.size { level.is_visible(item) }
+      level.spacing > 0 or every item in 0..items.size { level.is_visible(item) }
     }
   }
 
   claim if succeeds {
     every level in result.levels {
-      is_in_reading_order(markers, level.survivors)
-        and every item in 0..markers.size { is_in_reading_order(markers, level.hidden_by(item)) }
+      is_in_reading_order(items, level.survivors)
+        and every item in 0..items.size { is_in_reading_order(items, level.hidden_by(item)) }
     }
   }
 
-  thin_either_way(markers, favored, spacings, use_limits)
+  thin_either_way(items, favored, spacings, use_limits)
 }
 
 // The claims don't mention `or_equal`, so ties go the same way with > and with >=.
-pub fn thin_by_weight(markers: [Marker], or_equal: Bool, spacings: [Int]) -> Thinning {
+pub fn thin_by_weight(items: [Item], or_equal: Bool, spacings: [Int]) -> Thinning {
   claim succeeds == are_usable(spacings)
   claim if succeeds {
-    every index in 0..result.levels.size { is_fair(markers, result, index) }
+    every index in 0..result.levels.size { is_fair(items, result, index) }
   }
 
   claim if succeeds {
-    every level in result.levels { settles_equal_distances(markers, level) }
+    every level in result.levels { settles_equal_distances(items, level) }
   }
 
-  // The best marker of all is never hidden.
+  // The best item of all is never hidden.
   claim if succeeds {
-    every best in 0..markers.size {
-      if every other in 0..markers.size { other == best or wins(markers, best, other) } {
+    every best in 0..items.size {
+      if every other in 0..items.size { other == best or wins(items, best, other) } {
         result.first_levels[best] == 0
       }
     }
   }
 
   built = if or_equal {
-    thin(markers, marker => marker.at, (a, b) => a.weight >= b.weight, spacings)
+    thin(items, item => item.at, (a, b) => a.weight >= b.weight, spacings)
   } else {
-    thin(markers, marker => marker.at, (a, b) => a.weight > b.weight, spacings)
+    thin(items, item => item.at, (a, b) => a.weight > b.weight, spacings)
   }
 
-  prove every index in 0..built.levels.size { is_fair(markers, built, index) } by {
-    cause_is_fair(markers, built, index)
+  prove every index in 0..built.levels.size { is_fair(items, built, index) } by {
+    cause_is_fair(items, built, index)
   }
 
-  prove built.levels.size > 0 and is_fair(markers, built, 0)
+  prove built.levels.size > 0 and is_fair(items, built, 0)
 
   built
 }
 
-// Markers can be sorted by a comparison exactly when it follows some weights. Of two that weigh the
+// Items can be sorted by a comparison exactly when it follows some weights. Of two that weigh the
 // same, it may say yes both ways or neither way, and it may do so differently for each pair.
 pub fn thin_by_sortable_comparison(
-  markers: [Marker],
+  items: [Item],
   favored: Comparison,
   spacings: [Int],
 ) -> Thinning {
-  proved require every a in markers {
-    every b in markers {
+  proved require every a in items {
+    every b in items {
       (favored.has((a.id, b.id)) and not favored.has((b.id, a.id))) == (a.weight > b.weight)
     }
   }
 
   claim succeeds == are_usable(spacings)
   claim if succeeds {
-    every index in 0..result.levels.size { is_fair(markers, result, index) }
+    every index in 0..result.levels.size { is_fair(items, result, index) }
   }
 
   claim if succeeds {
-    every level in result.levels { settles_equal_distances(markers, level) }
+    every level in result.levels { settles_equal_distances(items, level) }
   }
 
-  built = thin(markers, marker => marker.at, (a, b) => favored.has((a.id, b.id)), spacings)
+  built = thin(items, item => item.at, (a, b) => favored.has((a.id, b.id)), spacings)
 
   // Both rules follow once the levels' ranks are known to be those of the weights.
   prove every level in built.levels {
-    every a in 0..markers.size {
-      every b in 0..markers.size {
-        (level.point(a).rank < level.point(b).rank) == wins(markers, a, b)
+    every a in 0..items.size {
+      every b in 0..items.size {
+        (level.point(a).rank < level.point(b).rank) == wins(items, a, b)
       }
     }
   }
 
-  prove every index in 0..built.levels.size { is_fair(markers, built, index) } by {
-    cause_is_fair(markers, built, index)
+  prove every index in 0..built.levels.size { is_fair(items, built, index) } by {
+    cause_is_fair(items, built, index)
   }
 
   built
 }
 
-// The comparison is any that the markers can be sorted by, as in thin_by_sortable_comparison.
-pub fn let_details_wait(markers: [Marker], favored: Comparison, spacings: [Int]) -> Thinning {
-  proved require every a in markers {
-    every b in markers {
+// The comparison is any that the items can be sorted by, as in thin_by_sortable_comparison.
+pub fn let_details_wait(items: [Item], favored: Comparison, spacings: [Int]) -> Thinning {
+  proved require every a in items {
+    every b in items {
       (favored.has((a.id, b.id)) and not favored.has((b.id, a.id))) == (a.weight > b.weight)
     }
   }
 
-  claim succeeds == can_thin(markers, spacings, true)
+  claim succeeds == can_thin(items, spacings, true)
   claim if succeeds {
-    every index in 0..result.levels.size { is_fair_with_limits(markers, result, index) }
+    every index in 0..result.levels.size { is_fair_with_limits(items, result, index) }
   }
 
   // A program that has only its details near it is never hidden, however important they are.
   claim if succeeds {
-    every program in 0..markers.size {
-      if is_among_details(markers, program, result.levels[0]) { result.first_levels[program] == 0 }
+    every program in 0..items.size {
+      if is_among_details(items, program, result.levels[0]) { result.first_levels[program] == 0 }
     }
   }
 
-  // If the limits that make markers wait are all the same, importance alone orders those that do.
-  claim if succeeds and has_one_limit(markers, result.levels[0]) {
-    every index in 0..result.levels.size { is_fair_with_one_limit(markers, result, index) }
+  // If the limits that make items wait are all the same, importance alone orders those that do.
+  claim if succeeds and has_one_limit(items, result.levels[0]) {
+    every index in 0..result.levels.size { is_fair_with_one_limit(items, result, index) }
   }
 
   claim if succeeds {
-    every level in result.levels { settles_equal_distances(markers, level) }
+    every level in result.levels { settles_equal_distances(items, level) }
   }
 
-  built = thin_either_way(markers, favored, spacings, use_limits: true)
+  built = thin_either_way(items, favored, spacings, use_limits: true)
   prove every level in built.levels {
-    every a in 0..markers.size {
-      every b in 0..markers.size {
-        (level.point(a).rank < level.point(b).rank) == wins(markers, a, b)
+    every a in 0..items.size {
+      every b in 0..items.size {
+        (level.point(a).rank < level.point(b).rank) == wins(items, a, b)
       }
     }
   }
 
-  prove every index in 0..built.levels.size { is_fair_with_limits(markers, built, index) } by {
-    cause_is_fair_with_limits(markers, built, index)
+  prove every index in 0..built.levels.size { is_fair_with_limits(items, built, index) } by {
+    cause_is_fair_with_limits(items, built, index)
   }
 
-  prove built.levels.size > 0 and is_fair_with_limits(markers, built, 0)
+  prove built.levels.size > 0 and is_fair_with_limits(items, built, 0)
 
   built
 }
@@ -225,53 +224,58 @@ pub fn let_details_wait(markers: [Marker], favored: Comparison, spacings: [Int])
 // If no limit is below the widest spacing, the result is the very same value as without limits. So
 // every level and every view answers the same.
 pub fn thin_with_idle_limits(
-  markers: [Marker],
+  items: [Item],
   favored: Comparison,
   spacings: [Int],
 ) -> (Thinning, Thinning) {
-  proved require every marker in markers {
-    if marker.limit is some(limit) { limit >= 0 and spacings.all(spacing => spacing <= limit) }
+  proved require every item in items {
+    if item.limit is some(limit) { limit >= 0 and spacings.all(spacing => spacing <= limit) }
   }
 
   claim succeeds == are_usable(spacings)
   claim if succeeds { identical(result.0, result.1) }
 
-  thin_both_ways(markers, marker => marker.at, (a, b) => favored.has((a.id, b.id)), spacings)
+  thin_with_and_without_limits(
+    items,
+    item => item.at,
+    (a, b) => favored.has((a.id, b.id)),
+    spacings,
+  )
 }
 
 // Gives both calls the same two functions, since the prover tells apart closures that look alike.
-fn thin_both_ways(
-  markers: [Marker],
-  position_of: fn(Marker) -> Int,
-  is_more_important: fn(Marker, Marker) -> Bool,
+fn thin_with_and_without_limits(
+  items: [Item],
+  position_of: fn(Item) -> Int,
+  is_more_important: fn(Item, Item) -> Bool,
   spacings: [Int],
 ) -> (Thinning, Thinning) {
   (
-    thin_with_limits(markers, position_of, is_more_important, spacings, marker => marker.limit),
-    thin(markers, position_of, is_more_important, spacings),
+    thin_with_limits(items, position_of, is_more_important, spacings, item => item.limit),
+    thin(items, position_of, is_more_important, spacings),
   )
 }
 
 // A spacing that's given twice adds nothing the second time.
 pub fn thin_with_repeats(
-  markers: [Marker],
+  items: [Item],
   favored: Comparison,
   spacings: [Int],
   use_limits: Bool,
 ) -> Thinning {
-  claim succeeds == can_thin(markers, spacings, use_limits)
+  claim succeeds == can_thin(items, spacings, use_limits)
   claim if succeeds {
     every index in 1..result.levels.size {
       result.levels[index].spacing != result.levels[index - 1].spacing
-        or every item in 0..markers.size { result.first_levels[item] != index }
+        or every item in 0..items.size { result.first_levels[item] != index }
     }
   }
 
-  built = thin_by_any_comparison(markers, favored, spacings, use_limits)
+  built = thin_by_any_comparison(items, favored, spacings, use_limits)
 
   // Whatever the first of the two levels hid is still too close to its representative.
   prove every index in 1..built.levels.size {
-    every item in 0..markers.size {
+    every item in 0..items.size {
       built.levels[index].spacing != built.levels[index - 1].spacing
         or built.first_levels[item] != index
     }
@@ -307,7 +311,7 @@ pub fn request(timeline: Thinning, low: Int, high: Int, room: Int, highlights: I
 
 // Draws a screen, and then another at the same room.
 pub fn pan(
-  markers: [Marker],
+  items: [Item],
   favored: Comparison,
   spacings: [Int],
   use_limits: Bool,
@@ -317,17 +321,17 @@ pub fn pan(
   highlights: (Size, Size),
 ) -> (Thinning, View, View) {
   claim succeeds
-    == (can_thin(markers, spacings, use_limits) and from.low <= from.high and to.low <= to.high)
+    == (can_thin(items, spacings, use_limits) and from.low <= from.high and to.low <= to.high)
   claim if succeeds {
     (timeline, first, second) = result
-    accounts_for(markers, timeline.levels[first.level], from, first.markers)
-      and accounts_for(markers, timeline.levels[second.level], to, second.markers)
+    accounts_for(items, timeline.levels[first.level], from, first.markers)
+      and accounts_for(items, timeline.levels[second.level], to, second.markers)
   }
 
   // An item that's on both screens has the same marker on both.
   claim if succeeds {
     (timeline, first, second) = result
-    every item in 0..markers.size {
+    every item in 0..items.size {
       every a in first.markers {
         every b in second.markers {
           if stands_for(timeline.levels[first.level], a, item)
@@ -349,24 +353,18 @@ pub fn pan(
     }
   }
 
-  timeline = thin_either_way(markers, favored, spacings, use_limits)
-  first = view_of(markers, timeline, from, room, highlights.0)
-  second = view_of(markers, timeline, to, room, highlights.1)
+  timeline = thin_either_way(items, favored, spacings, use_limits)
+  first = view_of(items, timeline, from, room, highlights.0)
+  second = view_of(items, timeline, to, room, highlights.1)
   prove first.level == second.level
   (timeline, first, second)
 }
 
 // What `pan` needs to know about each of its screens.
-fn view_of(
-  markers: [Marker],
-  timeline: Thinning,
-  window: Span,
-  room: Size,
-  highlights: Size,
-) -> View {
+fn view_of(items: [Item], timeline: Thinning, window: Span, room: Size, highlights: Size) -> View {
   proved require every level in timeline.levels {
-    level.item_count() == markers.size
-      and every item, marker in markers { level.position(item) == marker.at }
+    level.item_count() == items.size
+      and every item in 0..items.size { level.position(item) == items[item].at }
   }
 
   claim succeeds == (window.low <= window.high)
@@ -379,7 +377,7 @@ fn view_of(
   }
 
   claim if succeeds {
-    accounts_for(markers, timeline.levels[result.level], window, result.markers)
+    accounts_for(items, timeline.levels[result.level], window, result.markers)
   }
 
   claim if succeeds {
@@ -392,10 +390,10 @@ fn view_of(
 
   view = timeline.view(window.low, window.high, room, highlights)
   spec level = timeline.levels[view.level]
-  prove every shown in view.markers {
-    level.survivors.has(shown.item)
-      and shown.position == markers[shown.item].at
-      and (shown.side == :inside) == is_within(markers[shown.item], window)
+  prove every marker in view.markers {
+    level.survivors.has(marker.item)
+      and marker.position == items[marker.item].at
+      and (marker.side == :inside) == is_within(items[marker.item], window)
   }
 
   prove every right in 0..view.markers.size {
@@ -408,9 +406,9 @@ fn view_of(
   view
 }
 
-// The comparison is any that the markers can be sorted by, as in thin_by_sortable_comparison.
+// The comparison is any that the items can be sorted by, as in thin_by_sortable_comparison.
 pub fn highlight(
-  markers: [Marker],
+  items: [Item],
   favored: Comparison,
   spacings: [Int],
   use_limits: Bool,
@@ -418,30 +416,30 @@ pub fn highlight(
   room: Size,
   highlights: Size,
 ) -> (Thinning, View) {
-  proved require every a in markers {
-    every b in markers {
+  proved require every a in items {
+    every b in items {
       (favored.has((a.id, b.id)) and not favored.has((b.id, a.id))) == (a.weight > b.weight)
     }
   }
 
-  claim succeeds == (can_thin(markers, spacings, use_limits) and window.low <= window.high)
+  claim succeeds == (can_thin(items, spacings, use_limits) and window.low <= window.high)
   claim if succeeds {
     (timeline, view) = result
-    every shown in view.markers {
-      shown.highlights.size == min(highlights, shown.count)
-        and highlights_the_best(markers, timeline.levels[view.level], window, shown)
+    every marker in view.markers {
+      marker.highlights.size == min(highlights, marker.count)
+        and highlights_the_best(items, timeline.levels[view.level], window, marker)
     }
   }
 
-  timeline = thin_either_way(markers, favored, spacings, use_limits)
+  timeline = thin_either_way(items, favored, spacings, use_limits)
   view = timeline.view(window.low, window.high, room, highlights)
   spec level = timeline.levels[view.level]
 
-  prove every shown in view.markers {
-    shown.highlights.size == min(highlights, shown.count)
-      and highlights_the_best(markers, level, window, shown)
+  prove every marker in view.markers {
+    marker.highlights.size == min(highlights, marker.count)
+      and highlights_the_best(items, level, window, marker)
   } by {
-    ranks_give_the_best(markers, level, window, highlights, shown)
+    ranks_give_the_best(items, level, window, highlights, marker)
   }
 
   (timeline, view)
@@ -451,131 +449,131 @@ spec fn are_usable(spacings: [Int]) -> Bool {
   spacings.size > 0 and spacings.all(spacing => spacing >= 0)
 }
 
-spec fn can_thin(markers: [Marker], spacings: [Int], use_limits: Bool) -> Bool {
+spec fn can_thin(items: [Item], spacings: [Int], use_limits: Bool) -> Bool {
   are_usable(spacings)
-    and not (use_limits and markers.any(marker => marker.limit is some(limit) and limit < 0))
+    and not (use_limits and items.any(item => item.limit is some(limit) and limit < 0))
 }
 
-spec fn follows_weights(markers: [Marker], favored: Comparison) -> Bool {
-  every a in markers {
-    every b in markers {
+spec fn follows_weights(items: [Item], favored: Comparison) -> Bool {
+  every a in items {
+    every b in items {
       (favored.has((a.id, b.id)) and not favored.has((b.id, a.id))) == (a.weight > b.weight)
     }
   }
 }
 
-spec fn is_waiting(marker: Marker, level: Level) -> Bool {
-  marker.limit is some(limit) and limit < level.spacing
+spec fn is_waiting(item: Item, level: Level) -> Bool {
+  item.limit is some(limit) and limit < level.spacing
 }
 
 // Whether b has a limit, and a has a wider one or none.
-spec fn is_broader(a: Marker, b: Marker) -> Bool {
+spec fn is_broader(a: Item, b: Item) -> Bool {
   b.limit is some(narrow) and if a.limit is some(wide) { wide > narrow }
 }
 
-// Whether every other marker that's too close to this one is waiting, and has a narrower limit.
-spec fn is_among_details(markers: [Marker], program: Int, level: Level) -> Bool {
-  every other, marker in markers {
-    if other != program and gap(markers[program], marker) < level.spacing {
-      is_waiting(marker, level) and is_broader(markers[program], marker)
+// Whether every other item that's too close to this one is waiting, and has a narrower limit.
+spec fn is_among_details(items: [Item], program: Int, level: Level) -> Bool {
+  every other in 0..items.size {
+    if other != program and gap(items[program], items[other]) < level.spacing {
+      is_waiting(items[other], level) and is_broader(items[program], items[other])
     }
   }
 }
 
-// Whether the markers that wait at this level all have the same limit.
-spec fn has_one_limit(markers: [Marker], level: Level) -> Bool {
-  every a in markers {
-    every b in markers {
+// Whether the items that wait at this level all have the same limit.
+spec fn has_one_limit(items: [Item], level: Level) -> Bool {
+  every a in items {
+    every b in items {
       if is_waiting(a, level) and is_waiting(b, level) { a.limit == b.limit }
     }
   }
 }
 
-spec fn gap(a: Marker, b: Marker) -> Int {
+spec fn gap(a: Item, b: Item) -> Int {
   if a.at < b.at { b.at - a.at } else { a.at - b.at }
 }
 
-spec fn wins(markers: [Marker], a: Int, b: Int) -> Bool {
-  markers[a].weight > markers[b].weight or (markers[a].weight == markers[b].weight and a < b)
+spec fn wins(items: [Item], a: Int, b: Int) -> Bool {
+  items[a].weight > items[b].weight or (items[a].weight == items[b].weight and a < b)
 }
 
-spec fn is_uncrowded(markers: [Marker], level: Level) -> Bool {
+spec fn is_uncrowded(items: [Item], level: Level) -> Bool {
   every right in 0..level.survivors.size {
     every left in 0..right {
       level.survivors[left] != level.survivors[right]
-        and markers[level.survivors[right]].at - markers[level.survivors[left]].at >= level.spacing
+        and items[level.survivors[right]].at - items[level.survivors[left]].at >= level.spacing
     }
   }
 }
 
 // Whether the items go along the line, and in the caller's order where they share a position.
-spec fn is_in_reading_order(markers: [Marker], items: [Size]) -> Bool {
-  every right in 0..items.size {
+spec fn is_in_reading_order(items: [Item], listed: [Size]) -> Bool {
+  every right in 0..listed.size {
     every left in 0..right {
-      markers[items[left]].at < markers[items[right]].at
-        or (markers[items[left]].at == markers[items[right]].at and items[left] < items[right])
+      items[listed[left]].at < items[listed[right]].at
+        or (items[listed[left]].at == items[listed[right]].at and listed[left] < listed[right])
     }
   }
 }
 
-// Whether each marker that a level hides is too close to one that beats it or was already visible.
-spec fn is_fair(markers: [Marker], thinning: Thinning, index: Int) -> Bool {
+// Whether each item that a level hides is too close to one that beats it or was already visible.
+spec fn is_fair(items: [Item], thinning: Thinning, index: Int) -> Bool {
   opaque
   level = thinning.levels[index]
-  every item in 0..markers.size {
+  every item in 0..items.size {
     level.survivors.has(item) or any survivor in level.survivors {
-      gap(markers[item], markers[survivor]) < level.spacing
-        and (wins(markers, survivor, item)
+      gap(items[item], items[survivor]) < level.spacing
+        and (wins(items, survivor, item)
           or (index > 0 and thinning.levels[index - 1].survivors.has(survivor)))
     }
   }
 }
 
-// The same with limits. A waiting marker gives way to one with no limit or a wider one, and to one
+// The same with limits. A waiting item gives way to one with no limit or a wider one, and to one
 // with the same limit that beats it. Unless it was already visible, it's never the reason that a
-// marker that isn't waiting is hidden.
-spec fn is_fair_with_limits(markers: [Marker], thinning: Thinning, index: Int) -> Bool {
+// item that isn't waiting is hidden.
+spec fn is_fair_with_limits(items: [Item], thinning: Thinning, index: Int) -> Bool {
   opaque
   level = thinning.levels[index]
-  every item in 0..markers.size {
+  every item in 0..items.size {
     level.survivors.has(item) or any survivor in level.survivors {
-      gap(markers[item], markers[survivor]) < level.spacing
+      gap(items[item], items[survivor]) < level.spacing
         and ((index > 0 and thinning.levels[index - 1].survivors.has(survivor))
-          or if is_waiting(markers[item], level) {
-            is_broader(markers[survivor], markers[item])
-              or (markers[survivor].limit == markers[item].limit and wins(markers, survivor, item))
+          or if is_waiting(items[item], level) {
+            is_broader(items[survivor], items[item])
+              or (items[survivor].limit == items[item].limit and wins(items, survivor, item))
           } else {
-            wins(markers, survivor, item) and not is_waiting(markers[survivor], level)
+            wins(items, survivor, item) and not is_waiting(items[survivor], level)
           })
     }
   }
 }
 
-// The same where it only matters whether a marker waits, and not what its limit is.
-spec fn is_fair_with_one_limit(markers: [Marker], thinning: Thinning, index: Int) -> Bool {
+// The same where it only matters whether an item waits, and not what its limit is.
+spec fn is_fair_with_one_limit(items: [Item], thinning: Thinning, index: Int) -> Bool {
   opaque
   level = thinning.levels[index]
-  every item in 0..markers.size {
+  every item in 0..items.size {
     level.survivors.has(item) or any survivor in level.survivors {
-      gap(markers[item], markers[survivor]) < level.spacing
+      gap(items[item], items[survivor]) < level.spacing
         and ((index > 0 and thinning.levels[index - 1].survivors.has(survivor))
-          or if is_waiting(markers[item], level) {
-            wins(markers, survivor, item) or not is_waiting(markers[survivor], level)
+          or if is_waiting(items[item], level) {
+            wins(items, survivor, item) or not is_waiting(items[survivor], level)
           } else {
-            wins(markers, survivor, item) and not is_waiting(markers[survivor], level)
+            wins(items, survivor, item) and not is_waiting(items[survivor], level)
           })
     }
   }
 }
 
-// Whether a marker that's hidden between equally near survivors goes to the one that wins.
-spec fn settles_equal_distances(markers: [Marker], level: Level) -> Bool {
-  every item in 0..markers.size {
+// Whether an item that's hidden between equally near survivors goes to the one that wins.
+spec fn settles_equal_distances(items: [Item], level: Level) -> Bool {
+  every item in 0..items.size {
     chosen = level.representative(item)
     chosen == item or every other in level.survivors {
       other == chosen
-        or gap(markers[item], markers[other]) != gap(markers[item], markers[chosen])
-        or wins(markers, chosen, other)
+        or gap(items[item], items[other]) != gap(items[item], items[chosen])
+        or wins(items, chosen, other)
     }
   }
 }
@@ -588,9 +586,9 @@ spec fn is_nested(thinning: Thinning) -> Bool {
   }
 }
 
-// Whether each marker is visible from its first level on, and only then.
-spec fn has_true_first_levels(markers: [Marker], thinning: Thinning) -> Bool {
-  thinning.first_levels.size == markers.size and every item, first_level in thinning.first_levels {
+// Whether each item is visible from its first level on, and only then.
+spec fn has_true_first_levels(items: [Item], thinning: Thinning) -> Bool {
+  thinning.first_levels.size == items.size and every item, first_level in thinning.first_levels {
     if first_level is some(first) {
       first < thinning.levels.size
         and every index, level in thinning.levels { level.survivors.has(item) == (index >= first) }
@@ -600,108 +598,98 @@ spec fn has_true_first_levels(markers: [Marker], thinning: Thinning) -> Bool {
   }
 }
 
-spec fn is_within(marker: Marker, window: Span) -> Bool { window.low <= marker.at <= window.high }
+spec fn is_within(item: Item, window: Span) -> Bool { window.low <= item.at <= window.high }
 
-spec fn stands_for(level: Level, shown: ViewMarker, item: Int) -> Bool {
-  shown.item == item or level.hidden_by(shown.item).has(item)
+spec fn stands_for(level: Level, marker: ViewMarker, item: Int) -> Bool {
+  marker.item == item or level.hidden_by(marker.item).has(item)
 }
 
 // Whether each item in the window has exactly one marker, and markers count only what's in it.
-spec fn accounts_for(markers: [Marker], level: Level, window: Span, screen: [ViewMarker]) -> Bool {
+spec fn accounts_for(items: [Item], level: Level, window: Span, markers: [ViewMarker]) -> Bool {
   opaque
-  (every shown in screen {
-    level.survivors.has(shown.item)
-      and (shown.side == :inside) == is_within(markers[shown.item], window)
-      and shown.count == level.hidden_by(shown.item).count(item => is_within(markers[item], window))
+  (every marker in markers {
+    level.survivors.has(marker.item)
+      and (marker.side == :inside) == is_within(items[marker.item], window)
+      and marker.count == level.hidden_by(marker.item).count(item => is_within(items[item], window))
   })
-    and (every item, marker in markers {
-      if is_within(marker, window) {
-        any shown in screen { stands_for(level, shown, item) }
+    and (every item in 0..items.size {
+      if is_within(items[item], window) {
+        any marker in markers { stands_for(level, marker, item) }
       }
     })
-    and every item in 0..markers.size {
-      every right in 0..screen.size {
+    and every item in 0..items.size {
+      every right in 0..markers.size {
         every left in 0..right {
-          not (stands_for(level, screen[left], item) and stands_for(level, screen[right], item))
+          not (stands_for(level, markers[left], item) and stands_for(level, markers[right], item))
         }
       }
     }
 }
 
 // Whether each highlight is a counted item, and beats every counted item that isn't listed first.
-spec fn highlights_the_best(
-  markers: [Marker],
-  level: Level,
-  window: Span,
-  shown: ViewMarker,
-) -> Bool {
+spec fn highlights_the_best(items: [Item], level: Level, window: Span, marker: ViewMarker) -> Bool {
   opaque
-  hidden = level.hidden_by(shown.item)
-  every place, best in shown.highlights {
+  hidden = level.hidden_by(marker.item)
+  every place, best in marker.highlights {
     hidden.has(best)
-      and is_within(markers[best], window)
-      and not shown.highlights[..place].has(best)
+      and is_within(items[best], window)
+      and not marker.highlights[..place].has(best)
       and every other in hidden {
-        not is_within(markers[other], window)
-          or shown.highlights[..place + 1].has(other)
-          or wins(markers, best, other)
+        not is_within(items[other], window)
+          or marker.highlights[..place + 1].has(other)
+          or wins(items, best, other)
       }
   }
 }
 
 proof fn ranks_give_the_best(
-  markers: [Marker],
+  items: [Item],
   level: Level,
   window: Span,
-  limit: Int,
-  shown: ViewMarker,
+  highlights: Int,
+  marker: ViewMarker,
 ) {
-  require level.item_count() == markers.size and shown.item < markers.size
-  require every item in 0..markers.size { level.position(item) == markers[item].at }
-  require every a in 0..markers.size {
-    every b in 0..markers.size {
-      (level.point(a).rank < level.point(b).rank) == wins(markers, a, b)
+  require level.item_count() == items.size and marker.item < items.size
+  require every item in 0..items.size { level.position(item) == items[item].at }
+  require every a in 0..items.size {
+    every b in 0..items.size {
+      (level.point(a).rank < level.point(b).rank) == wins(items, a, b)
     }
   }
 
-  require has_true_highlights(level, window, limit, shown)
-  claim shown.highlights.size == min(limit, shown.count)
-  claim highlights_the_best(markers, level, window, shown)
+  require has_true_highlights(level, window, highlights, marker)
+  claim marker.highlights.size == min(highlights, marker.count)
+  claim highlights_the_best(items, level, window, marker)
 }
 
-proof fn cause_is_fair(markers: [Marker], thinning: Thinning, index: Int) {
-  require 0 <= index < thinning.levels.size and thinning.first_levels.size == markers.size
+proof fn cause_is_fair(items: [Item], thinning: Thinning, index: Int) {
+  require 0 <= index < thinning.levels.size and thinning.first_levels.size == items.size
 
   spec level = thinning.levels[index]
 
   require hides_only_for_cause(level, index, thinning.first_levels, [])
-  require every item in 0..markers.size { level.position(item) == markers[item].at }
-  require every a in 0..markers.size {
-    every b in 0..markers.size {
-      (level.point(a).rank < level.point(b).rank) == wins(markers, a, b)
+  require every item in 0..items.size { level.position(item) == items[item].at }
+  require every a in 0..items.size {
+    every b in 0..items.size {
+      (level.point(a).rank < level.point(b).rank) == wins(items, a, b)
     }
   }
 
-  claim is_fair(markers, thinning, index)
+  claim is_fair(items, thinning, index)
 }
 
-proof fn cause_is_fair_with_limits(markers: [Marker], thinning: Thinning, index: Int) {
-  require 0 <= index < thinning.levels.size and thinning.first_levels.size == markers.size
+proof fn cause_is_fair_with_limits(items: [Item], thinning: Thinning, index: Int) {
+  require 0 <= index < thinning.levels.size and thinning.first_levels.size == items.size
 
   spec level = thinning.levels[index]
 
-  require hides_only_for_cause(
-    level,
-    index,
-    thinning.first_levels,
-    markers.map(marker => marker.limit),
-  )
-  require every item in 0..markers.size { level.position(item) == markers[item].at }
-  require every a in 0..markers.size {
-    every b in 0..markers.size {
-      (level.point(a).rank < level.point(b).rank) == wins(markers, a, b)
+  require hides_only_for_cause(level, index, thinning.first_levels, items.map(item => item.limit))
+  require every item in 0..items.size { level.position(item) == items[item].at }
+  require every a in 0..items.size {
+    every b in 0..items.size {
+      (level.point(a).rank < level.point(b).rank) == wins(items, a, b)
     }
   }
 
-  claim is_fair_with_limits(markers, thinning, index)
+  claim is_fair_with_limits(items, thinning, index)
 }

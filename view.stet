@@ -129,7 +129,7 @@ fn Thinning.marker_for(
 
   // The counted items are a run on each side of the survivor.
   (left, right) = level.hidden_runs(group, within: shown)
-  best = best_slots(level.line, left, right, limit: highlights)
+  best = best_slots(level.line, left, right, wanted: highlights)
   marker = ViewMarker {
     item: survivor.item,
     position: survivor.position,
@@ -282,12 +282,12 @@ pub spec fn has_true_span(level: Level, window: Span, marker: ViewMarker) -> Boo
 pub spec fn has_true_highlights(
   level: Level,
   window: Span,
-  limit: Int,
+  highlights: Int,
   marker: ViewMarker,
 ) -> Bool {
   opaque
   best = marker.highlights
-  best.size == min(limit, marker.count)
+  best.size == min(highlights, marker.count)
     and (every item in best { counts(level, window, marker.item, item) })
     and (every later in 0..best.size {
       every place in 0..later {

@@ -7,35 +7,35 @@ import thinning { Level, thin, thin_with_limits }
 
 const count = 1_000_000
 
-data Marker { at: Int, weight: Int }
+data Item { at: Int, weight: Int }
 data Broken { rule: Text, spacing: Int }
-data OverLimit { shape: Text, limit: tasks.StopReason }
+data OverBudget { shape: Text, reason: tasks.StopReason }
 
-fn check_level(markers: [Marker], level: Level) {
+fn check_level(items: [Item], level: Level) {
   var accounted_for = 0
   for index, survivor in level.survivors {
-    at = markers[survivor].at
-    if index > 0 and at - markers[level.survivors[index - 1]].at < level.spacing {
+    at = items[survivor].at
+    if index > 0 and at - items[level.survivors[index - 1]].at < level.spacing {
       fail Broken { rule: "survivors are spaced", spacing: level.spacing }
     }
 
     hidden = level.hidden_by(survivor)
-    if hidden.any(item => (markers[item].at - at).abs() >= level.spacing) {
+    if hidden.any(item => (items[item].at - at).abs() >= level.spacing) {
       fail Broken { rule: "hidden items are close", spacing: level.spacing }
     }
 
     accounted_for += 1 + hidden.size
   }
 
-  if accounted_for != markers.size {
+  if accounted_for != items.size {
     fail Broken { rule: "nothing is lost", spacing: level.spacing }
   }
 }
 
 // Asks about every item, which would take hours if a method searched or built a whole list.
-fn look_up_all(markers: [Marker], level: Level) {
+fn look_up_all(items: [Item], level: Level) {
   var hidden = 0, listed = 0
-  for item in 0..markers.size {
+  for item in 0..items.size {
     if not level.is_visible(item) and level.hidden_count(level.representative(item)) > 0 {
       hidden += 1
     }
@@ -48,58 +48,57 @@ fn look_up_all(markers: [Marker], level: Level) {
   }
 }
 
-// The limit is on CPU time, so other programs on the machine don't use it up.
+// The budget is of CPU time, so other programs on the machine don't use it up.
 fn run(
   shape: Str,
-  markers: [Marker],
+  items: [Item],
   spacings: [Int],
   time: Duration,
   megabytes: Int = 256,
-  limit_of: (fn(Marker) -> Int?)? = none,
+  limit_of: (fn(Item) -> Int?)? = none,
 ) {
-  limits = tasks.Limits { cpu: :total(time), memory: megabytes << 20 }
+  budget = tasks.Limits { cpu: :total(time), memory: megabytes << 20 }
   start = Clock.monotonic()
-  result = tasks.isolated(limits, f: () => {
+  result = tasks.isolated(budget, f: () => {
     if limit_of is some(given) {
-      thin_with_limits(markers, marker => marker.at, (a, b) => a.weight > b.weight, spacings, given)
+      thin_with_limits(items, item => item.at, (a, b) => a.weight > b.weight, spacings, given)
     } else {
-      thin(markers, marker => marker.at, (a, b) => a.weight > b.weight, spacings)
+      thin(items, item => item.at, (a, b) => a.weight > b.weight, spacings)
     }
   }) catch tasks.StopReport(report) {
-    fail OverLimit { shape, limit: report.reason }
+    fail OverBudget { shape, reason: report.reason }
   }
 
   Console.print("{shape}: {Clock.monotonic() - start}")
   finest = result.levels[result.levels.size - 1]
   tasks.isolated(
     tasks.Limits { cpu: :total(10s) },
-    f: () => look_up_all(markers, finest),
+    f: () => look_up_all(items, finest),
   ) catch tasks.StopReport(report) {
-    fail OverLimit { shape: "{shape}, looking up", limit: report.reason }
+    fail OverBudget { shape: "{shape}, looking up", reason: report.reason }
   }
 
-  for level in result.levels { check_level(markers, level) }
+  for level in result.levels { check_level(items, level) }
 }
 
-fn varied_limit(marker: Marker) -> Int? {
-  if marker.weight % 2 == 0 { none } else { 1 << (marker.weight.floor_mod(25)) }
+fn varied_limit(item: Item) -> Int? {
+  if item.weight % 2 == 0 { none } else { 1 << (item.weight.floor_mod(25)) }
 }
 
-fn zero_limit(_marker: Marker) -> Int? { 0 }
+fn zero_limit(_item: Item) -> Int? { 0 }
 
 // Different weights below `count` get different limits, in an order that's unlike theirs.
-fn shuffled_limit(marker: Marker) -> Int? { marker.weight.floor_mod(count) * 7919 % count }
+fn shuffled_limit(item: Item) -> Int? { item.weight.floor_mod(count) * 7919 % count }
 
-// Each time limit is about ten times what the work took, to leave room for a slower machine.
+// Each time budget is about ten times what the work took, to leave room for a slower machine.
 fn main() {
   spacings = List.filled_by(20, level => 1 << (24 - level))
   var rng = random.new(1)
-  scattered =
-    List.filled_by(count, _ => Marker { at: rng.below(1 << 28), weight: rng.below(count) })
+  scattered = List.filled_by(count, _ => Item { at: rng.below(1 << 28), weight: rng.below(count) })
   run("scattered", scattered, spacings, 10s)
-  rising = List.filled_by(count, i => Marker { at: i * 32, weight: i })
+  rising = List.filled_by(count, i => Item { at: i * 32, weight: i })
   run("rising", rising, spacings, 4s)
-  run("all in one place", List.filled(count, Marker { at: 0, weight: 0 }), spacings, 2s)
+  run("all in one place", List.filled(count, Item { at: 0, weight: 0 }), spacings, 2s)
   run("all visible", scattered, [0], 4s)
   run("half have limits", scattered, spacings, 10s, limit_of: varied_limit)
   run("all wait", scattered, spacings, 12s, limit_of: zero_limit)

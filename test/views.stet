@@ -9,7 +9,7 @@ const count = 1_000_000
 const screens = 1000
 
 data Event { at: Int, weight: Int }
-data OverLimit { work: Text, limit: tasks.StopReason }
+data OverBudget { work: Text, reason: tasks.StopReason }
 data Broken { rule: Text, room: Int }
 
 data Screen { low: Int, high: Int, items: Int }
@@ -58,7 +58,7 @@ fn run(shape: Str, events: [Event], spacings: [Int]) {
       tasks.Limits { cpu: :total(1s) },
       f: () => draw(timeline, level.spacing, windows),
     ) catch tasks.StopReport(report) {
-      fail OverLimit { work: "{shape}, with room {level.spacing}", limit: report.reason }
+      fail OverBudget { work: "{shape}, with room {level.spacing}", reason: report.reason }
     }
 
     slowest = max(slowest, Clock.monotonic() - start)
