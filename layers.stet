@@ -5,7 +5,7 @@ part view
 
 import ./highlights { are_best_of, best_slots }
 import ./level { Level, group_around }
-import ./limits { Limits }
+import ./limits { below, limit_at }
 import ./line { Line, Point, Run, distance }
 import ./ranking { has_each_item_once }
 import ./selection { add_survivors, gave_way, goes_before, is_spaced, queue_by_limit }
@@ -33,7 +33,7 @@ pub type Thinning {
 
 // Takes each item's position, all the items from the most important down, the spacings from the
 // widest down, and the limits.
-pub fn build_levels(positions: [Int], order: [Size], spacings: [Int], limits: Limits) -> Thinning {
+pub fn build_levels(positions: [Int], order: [Size], spacings: [Int], limits: [Int?]) -> Thinning {
   proved require order.size == positions.size and has_each_item_once(order)
   proved require spacings.size > 0 and spacings.sorted((a, b) => a > b)
   claim result.first_levels.size == positions.size and result.levels.size == spacings.size
@@ -42,7 +42,7 @@ pub fn build_levels(positions: [Int], order: [Size], spacings: [Int], limits: Li
   }
 
   claim every index, level in result.levels {
-    hides_only_for_cause(level, index, result.first_levels, limits.by_item)
+    hides_only_for_cause(level, index, result.first_levels, limits)
   }
 
   line = Frozen.of(Line.new(positions, order))
@@ -66,7 +66,7 @@ pub fn build_levels(positions: [Int], order: [Size], spacings: [Int], limits: Li
     }
 
     invariant every done, built in levels {
-      hides_only_for_cause(built, done, first_levels, limits.by_item)
+      hides_only_for_cause(built, done, first_levels, limits)
     }
 
     invariant every later in index..spacings.size {
@@ -81,9 +81,9 @@ pub fn build_levels(positions: [Int], order: [Size], spacings: [Int], limits: Li
 
     // The newcomers don't change why the wider levels hid what they did.
     prove every done, built in levels {
-      hides_only_for_cause(built, done, first_levels, limits.by_item)
+      hides_only_for_cause(built, done, first_levels, limits)
     } by {
-      prove hides_only_for_cause(built, done, earlier, limits.by_item)
+      prove hides_only_for_cause(built, done, earlier, limits)
       prove every item in 0..first_levels.size {
         has_appeared(first_levels[item], done - 1) == has_appeared(earlier[item], done - 1)
       }
@@ -100,10 +100,10 @@ pub fn build_levels(positions: [Int], order: [Size], spacings: [Int], limits: Li
 
     prove every item in 0..first_levels.size {
       level.survivors.has(item)
-        or gave_way(line.points, was_visible, visible, spacing, limits.by_item, line.slots[item])
+        or gave_way(line.points, was_visible, visible, spacing, limits, line.slots[item])
     }
 
-    prove hides_only_for_cause(level, index, first_levels, limits.by_item)
+    prove hides_only_for_cause(level, index, first_levels, limits)
     levels.push(level)
   }
 
@@ -142,5 +142,23 @@ pub spec fn hides_only_for_cause(
         and (has_appeared(first_levels[survivor], index - 1)
           or goes_before(level.point(survivor), level.point(item), limits, level.spacing))
     }
+  }
+}
+
+// Leaving out the limits that are at least the widest spacing changes no cause at any level.
+pub proof fn idle_limits_change_no_cause(thinning: Thinning, kept: [Int?], given: [Int?]) {
+  require every item in 0..thinning.first_levels.size {
+    limit_at(kept, item) == below(thinning.levels[0].spacing, limit_at(given, item))
+  }
+
+  require every index, level in thinning.levels {
+    hides_only_for_cause(level, index, thinning.first_levels, kept)
+  }
+
+  claim every index, level in thinning.levels {
+    hides_only_for_cause(level, index, thinning.first_levels, given)
+  } by {
+    prove level.spacing <= thinning.levels[0].spacing
+    prove hides_only_for_cause(level, index, thinning.first_levels, kept)
   }
 }

@@ -1,9 +1,7 @@
 // The widest spacing at which each item is worth showing.
-
-pub type Limits {
-  // This stops at the last item that has a limit, so having none takes no memory.
-  pub readonly by_item: List<Int?> = [],
-}
+//
+// Limits are a list with a limit or none for each item. It may stop short, and the items past its
+// end then have none, so `[]` means that there are no limits.
 
 // A negative limit, and the first item in the caller's list that has one.
 pub data LimitError { item: Size, limit: Int }
@@ -12,11 +10,9 @@ LimitError is Shown {
   fn text(self) -> Text { "the limit {@limit} of item {@item} is negative" }
 }
 
-pub fn Limits.new() -> Limits { Limits {} }
-
 // Reads each item's limit once. A limit of at least the widest spacing never makes its item wait,
-// so it isn't kept.
-pub fn Limits.read<T: Any>(items: [T], limit_of: fn(T) -> Int?, widest: Int) -> Limits
+// so it isn't kept. The list stops at the last limit that is, so having none takes no memory.
+pub fn read_limits<T: Any>(items: [T], limit_of: fn(T) -> Int?, widest: Int) -> List<Int?>
     fails LimitError {
   claim fails == items.any(item => is_negative(limit_of(item)))
   claim if fails LimitError(error) {
@@ -25,47 +21,46 @@ pub fn Limits.read<T: Any>(items: [T], limit_of: fn(T) -> Int?, widest: Int) -> 
   }
 
   claim if succeeds {
-    result.by_item.size <= items.size and every item in 0..items.size {
-      limit_at(result.by_item, item) == below(widest, limit_of(items[item]))
+    result.size <= items.size and every item in 0..items.size {
+      limit_at(result, item) == below(widest, limit_of(items[item]))
     }
   }
 
   claim if succeeds and items.all(item => below(widest, limit_of(item)) is none) {
-    result.by_item.is_empty()
+    result.is_empty()
   }
 
-  var by_item = List<Int?>()
+  var kept = List<Int?>()
   for item in 0..items.size {
-    invariant by_item.size <= item
+    invariant kept.size <= item
     invariant every done in 0..item {
       not is_negative(limit_of(items[done]))
-        and limit_at(by_item, done) == below(widest, limit_of(items[done]))
+        and limit_at(kept, done) == below(widest, limit_of(items[done]))
     }
 
-    invariant by_item.is_empty() or by_item[by_item.size - 1] is not none
+    invariant kept.is_empty() or kept[kept.size - 1] is not none
 
     limit = limit_of(items[item]) else continue
     if limit < 0 { fail LimitError { item, limit } }
     if limit >= widest { continue }
-    by_item.grow_to(item, none)
-    by_item.push(limit)
+    kept.grow_to(item, none)
+    kept.push(limit)
   }
 
-  Limits { by_item }
+  kept
 }
 
-// An item's limit, if it's one that can make the item wait.
-pub fn Limits.of(self, item: Size) -> Int? {
-  claim result == limit_at(@by_item, item)
+pub fn find_limit(limits: [Int?], item: Size) -> Int? {
+  claim result == limit_at(limits, item)
 
-  if item < @by_item.size { @by_item[item] } else { none }
+  if item < limits.size { limits[item] } else { none }
 }
 
 // Whether an item waits at a level that has this spacing.
-pub fn Limits.delays(self, item: Size, spacing: Int) -> Bool {
-  claim result == waits(@by_item, item, spacing)
+pub fn is_waiting(limits: [Int?], item: Size, spacing: Int) -> Bool {
+  claim result == waits(limits, item, spacing)
 
-  @of(item) is some(limit) and spacing > limit
+  find_limit(limits, item) is some(limit) and spacing > limit
 }
 
 // The rest are definitions for the claims, and are never compiled.
@@ -81,6 +76,6 @@ pub spec fn limit_at(limits: [Int?], item: Int) -> Int? {
 }
 
 // The limit, if it's below the widest spacing.
-spec fn below(widest: Int, limit: Int?) -> Int? {
+pub spec fn below(widest: Int, limit: Int?) -> Int? {
   if limit is some(given) and given < widest { limit } else { none }
 }

@@ -1,6 +1,6 @@
 // Chooses the survivors of one level.
 
-import ./limits { Limits, limit_at, waits }
+import ./limits { find_limit, is_waiting, limit_at, waits }
 import ./line { Point, distance, is_ascending }
 
 // Goes through the slots in the queue's order, and makes each one visible if it has enough room.
@@ -16,11 +16,11 @@ pub fn add_survivors(
   queue: [Size],
   waiting_queue: [Size],
   spacing: Int,
-  limits: Limits,
+  limits: [Int?],
   edit visible: [Bool],
 ) {
   proved require is_ascending(points) and visible.size == points.size and is_by_rank(points, queue)
-  proved require is_by_limit(points, waiting_queue, limits.by_item)
+  proved require is_by_limit(points, waiting_queue, limits)
   proved require is_spaced(points, visible, spacing)
   claim is_spaced(points, visible, spacing)
   claim every slot in 0..points.size {
@@ -28,7 +28,7 @@ pub fn add_survivors(
   }
 
   claim every slot in 0..points.size {
-    visible[slot] or gave_way(points, old visible, visible, spacing, limits.by_item, slot)
+    visible[slot] or gave_way(points, old visible, visible, spacing, limits, slot)
   }
 
   var crowded = List.filled(points.size, false)
@@ -48,7 +48,7 @@ pub fn add_survivors(
         visible[other]
       } else {
         not visible[other]
-          or (points[other].rank < rank and not limits.delays(points[other].item, spacing))
+          or (points[other].rank < rank and not waits(limits, points[other].item, spacing))
       }
     }
 
@@ -61,11 +61,11 @@ pub fn add_survivors(
     invariant every done in 0..points.size {
       points[done].rank >= rank
         or visible[done]
-        or limits.delays(points[done].item, spacing)
-        or gave_way(points, old visible, visible, spacing, limits.by_item, done)
+        or waits(limits, points[done].item, spacing)
+        or gave_way(points, old visible, visible, spacing, limits, done)
     }
 
-    if crowded[slot] or limits.delays(points[slot].item, spacing) { continue }
+    if crowded[slot] or is_waiting(limits, points[slot].item, spacing) { continue }
     visible[slot] = true
     crowd_around(points, slot, spacing, edit crowded)
   }
@@ -77,7 +77,7 @@ pub fn add_survivors(
         visible[other]
       } else {
         not visible[other]
-          or not waits(limits.by_item, points[other].item, spacing)
+          or not waits(limits, points[other].item, spacing)
           or any earlier in 0..place { waiting_queue[earlier] == other }
       }
     }
@@ -90,9 +90,9 @@ pub fn add_survivors(
 
     invariant every done in 0..points.size {
       visible[done]
-        or (waits(limits.by_item, points[done].item, spacing)
+        or (waits(limits, points[done].item, spacing)
           and any later in place..waiting_queue.size { waiting_queue[later] == done })
-        or gave_way(points, old visible, visible, spacing, limits.by_item, done)
+        or gave_way(points, old visible, visible, spacing, limits, done)
     }
 
     if crowded[slot] { continue }
@@ -103,24 +103,24 @@ pub fn add_survivors(
 
 // Returns the slots that may wait, with the widest limit first. The sort is stable, so the more
 // important goes first where limits are equal. This order is the same at every level.
-pub fn queue_by_limit(points: [Point], queue: [Size], limits: Limits) -> List<Size> {
+pub fn queue_by_limit(points: [Point], queue: [Size], limits: [Int?]) -> List<Size> {
   proved require is_by_rank(points, queue)
-  claim is_by_limit(points, result, limits.by_item)
+  claim is_by_limit(points, result, limits)
 
   // Without limits, this saves a pass over the points that jumps about in memory.
-  if limits.by_item.is_empty() { return [] }
+  if limits.is_empty() { return [] }
 
   var limited = List<(Size, Int)>()
   for rank, slot in queue {
     invariant every entry in limited {
       entry.0 < points.size
         and points[entry.0].rank < rank
-        and limit_at(limits.by_item, points[entry.0].item) == entry.1
+        and limit_at(limits, points[entry.0].item) == entry.1
     }
 
     invariant every done, point in points {
       point.rank >= rank
-        or limit_at(limits.by_item, point.item) is none
+        or limit_at(limits, point.item) is none
         or any entry in limited { entry.0 == done }
     }
 
@@ -130,7 +130,7 @@ pub fn queue_by_limit(points: [Point], queue: [Size], limits: Limits) -> List<Si
       }
     }
 
-    if limits.of(points[slot].item) is some(limit) { limited.push((slot, limit)) }
+    if find_limit(limits, points[slot].item) is some(limit) { limited.push((slot, limit)) }
   }
 
   limited.sort_by_int(((_, limit)) => ~limit)

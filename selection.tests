@@ -5,7 +5,7 @@ fn survivors(positions: [Int], queue: [Size], spacing: Int, already: [Size] = []
   })
 
   var visible = List.filled_by(points.size, slot => already.has(slot))
-  add_survivors(points, queue, [], spacing, Limits.new(), edit visible)
+  add_survivors(points, queue, [], spacing, [], edit visible)
   points.filter(point => visible[point.item]).map(point => point.position)
 }
 

@@ -11,7 +11,7 @@ must not panic
 
 import ./layers { hides_only_for_cause }
 import ./level as zoom_level
-import ./limits as item_limits { Limits, is_negative, limit_at, waits }
+import ./limits as item_limits { is_negative, read_limits }
 import ./ranking { is_consistent, outranks }
 
 pub type Thinning = layers.Thinning
@@ -68,7 +68,7 @@ pub fn thin<T: Any>(
 
   widest_first = sort_spacings(spacings)
   order = ranking.by_importance(items, is_more_important)
-  layers.build_levels(items.map(position_of), order, widest_first, Limits.new())
+  layers.build_levels(items.map(position_of), order, widest_first, limits: [])
 }
 
 // Thins as `thin` does, but lets an item wait for a closer zoom. `limit_of` gives the widest
@@ -115,18 +115,10 @@ pub fn thin_with_limits<T: Any>(
   }
 
   widest_first = sort_spacings(spacings)
-  limits = Limits.read(items, limit_of, widest: widest_first[0])
+  limits = read_limits(items, limit_of, widest: widest_first[0])
   order = ranking.by_importance(items, is_more_important)
   built = layers.build_levels(items.map(position_of), order, widest_first, limits)
-
-  // The limits that weren't kept make no difference at any level.
-  prove every index, level in built.levels {
-    hides_only_for_cause(level, index, built.first_levels, items.map(limit_of))
-  } by {
-    prove level.spacing <= widest_first[0]
-    same_waits(level, index, built.first_levels, limits.by_item, items.map(limit_of))
-  }
-
+  proof layers.idle_limits_change_no_cause(built, limits, items.map(limit_of))
   built
 }
 
@@ -176,18 +168,4 @@ spec fn has_ranks<T: Exact>(
       }
     }
   }
-}
-
-// Two lists of limits give the same causes at a level if they make the same items wait there, and
-// agree on those items' limits.
-proof fn same_waits(level: Level, index: Int, first_levels: [Size?], kept: [Int?], given: [Int?]) {
-  require level.item_count() == first_levels.size
-  require every item in 0..first_levels.size {
-    if waits(kept, item, level.spacing) or waits(given, item, level.spacing) {
-      limit_at(kept, item) == limit_at(given, item)
-    }
-  }
-
-  require hides_only_for_cause(level, index, first_levels, kept)
-  claim hides_only_for_cause(level, index, first_levels, given)
 }
