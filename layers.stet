@@ -46,8 +46,8 @@ pub fn build_levels(positions: [Int], order: [Size], spacings: [Int], limits: [I
   }
 
   line = Frozen.of(Line.new(positions, order))
-  queue = order.map(item => line.slots[item])
-  waiting_queue = queue_by_limit(line.points, queue, limits)
+  by_rank = order.map(item => line.slots[item])
+  by_limit = queue_by_limit(line.points, by_rank, limits)
   var visible = List.filled(positions.size, false)
   var levels = List<Level>(), first_levels: List<Size?> = List.filled(positions.size, none)
   for index, spacing in spacings {
@@ -75,7 +75,7 @@ pub fn build_levels(positions: [Int], order: [Size], spacings: [Int], limits: [I
 
     spec was_visible = visible
     spec earlier = first_levels
-    add_survivors(line.points, queue, waiting_queue, spacing, limits, edit visible)
+    add_survivors(line.points, by_rank, by_limit, spacing, limits, edit visible)
     level = group_around(line, spacing, visible)
     note_newcomers(level.survivors, index, edit first_levels)
 
