@@ -49,9 +49,8 @@ pub fn thin<T: Any>(
   is_more_important: fn(T, T) -> Bool,
   spacings: [Int],
 ) -> Thinning fails SpacingError {
-  claim fails == (spacings.is_empty() or spacings.any(spacing => spacing < 0))
-  claim if fails :negative(spacing) { spacings.first_where(given => given < 0) == spacing }
-  claim (fails :no_spacings) == spacings.is_empty()
+  claim fails == has_bad_spacings(spacings)
+  claim if fails SpacingError(error) { is_error_for(spacings, error) }
   claim if succeeds {
     has_spacings(result, spacings) and has_positions(result, items, position_of)
   }
@@ -86,15 +85,9 @@ pub fn thin_with_limits<T: Any>(
   spacings: [Int],
   limit_of: fn(T) -> Int?,
 ) -> Thinning fails SpacingError | LimitError {
-  spec has_bad_spacings = spacings.is_empty() or spacings.any(spacing => spacing < 0)
-
-  claim fails == (has_bad_spacings or items.any(item => is_negative(limit_of(item))))
-  claim (fails SpacingError(_)) == has_bad_spacings
-  claim if fails SpacingError.negative(spacing) {
-    spacings.first_where(given => given < 0) == spacing
-  }
-
-  claim (fails SpacingError.no_spacings) == spacings.is_empty()
+  claim fails == (has_bad_spacings(spacings) or items.any(item => is_negative(limit_of(item))))
+  claim (fails SpacingError(_)) == has_bad_spacings(spacings)
+  claim if fails SpacingError(error) { is_error_for(spacings, error) }
   claim if fails LimitError(error) {
     items.find_where(item => is_negative(limit_of(item))) == error.item
       and limit_of(items[error.item]) == error.limit
@@ -123,9 +116,8 @@ pub fn thin_with_limits<T: Any>(
 }
 
 fn sort_spacings(spacings: [Int]) -> List<Int> fails SpacingError {
-  claim fails == (spacings.is_empty() or spacings.any(spacing => spacing < 0))
-  claim if fails :negative(spacing) { spacings.first_where(given => given < 0) == spacing }
-  claim (fails :no_spacings) == spacings.is_empty()
+  claim fails == has_bad_spacings(spacings)
+  claim if fails SpacingError(error) { is_error_for(spacings, error) }
   claim if succeeds {
     is_permutation(result, spacings) and result.sorted((a, b) => a > b)
   }
@@ -140,6 +132,18 @@ fn sort_spacings(spacings: [Int]) -> List<Int> fails SpacingError {
 }
 
 // The rest are definitions for the claims, and are never compiled.
+
+spec fn has_bad_spacings(spacings: [Int]) -> Bool {
+  spacings.is_empty() or spacings.any(spacing => spacing < 0)
+}
+
+// Whether the error says that there are no spacings, or names the first negative one.
+spec fn is_error_for(spacings: [Int], error: SpacingError) -> Bool {
+  match error {
+    :no_spacings => spacings.is_empty()
+    :negative(spacing) => spacings.first_where(given => given < 0) == spacing
+  }
+}
 
 // Whether there's a level for each spacing, with the widest first.
 spec fn has_spacings(thinning: Thinning, spacings: [Int]) -> Bool {
