@@ -2,47 +2,50 @@
 // claims use their own definitions, so that a slip in one of the package's can't hide.
 
 import ./layers { has_true_highlights, hides_only_for_cause }
+import ./selection { goes_before }
 import ./thinning { Level, Span, Thinning, View, ViewMarker, thin, thin_with_limits }
 
 pub data Item { id: Int, at: Int, weight: Int, limit: Int? }
 
-// A comparison as a table of the pairs of ids that it says yes to. Every comparison of a list of
-// items can be written this way, including one that contradicts itself.
-pub type Comparison = Set<(Int, Int)>
+// `:heavier` is > on the weights, and `:at_least_as_heavy` is >=. `:listed` says yes to just the
+// pairs of ids that it holds, and so can be any comparison, even one that contradicts itself.
+pub type Comparison = heavier | at_least_as_heavy | listed(Set<(Int, Int)>)
+
+fn Comparison.favors(self, a: Item, b: Item) -> Bool {
+  match self {
+    :heavier => a.weight > b.weight
+    :at_least_as_heavy => a.weight >= b.weight
+    :listed(pairs) => pairs.has((a.id, b.id))
+  }
+}
 
 // A rule that's proved of this holds both with limits and without.
 fn thin_either_way(
   items: [Item],
-  favored: Comparison,
+  comparison: Comparison,
   spacings: [Int],
   use_limits: Bool,
 ) -> Thinning {
-  claim if succeeds and follows_weights(items, favored) {
-    every level in result.levels {
-      every a in 0..items.size {
-        every b in 0..items.size {
-          (level.point(a).rank < level.point(b).rank) == wins(items, a, b)
-        }
-      }
-    }
+  claim if succeeds and follows_weights(items, comparison) {
+    every level in result.levels { ranks_follow_weights(items, level) }
   }
 
   if use_limits {
     thin_with_limits(
       items,
       item => item.at,
-      (a, b) => favored.has((a.id, b.id)),
+      (a, b) => comparison.favors(a, b),
       spacings,
       item => item.limit,
     )
   } else {
-    thin(items, item => item.at, (a, b) => favored.has((a.id, b.id)), spacings)
+    thin(items, item => item.at, (a, b) => comparison.favors(a, b), spacings)
   }
 }
 
 pub fn thin_by_any_comparison(
   items: [Item],
-  favored: Comparison,
+  comparison: Comparison,
   spacings: [Int],
   use_limits: Bool,
 ) -> Thinning {
@@ -96,22 +99,29 @@ pub fn thin_by_any_comparison(
     }
   }
 
-  thin_either_way(items, favored, spacings, use_limits)
+  thin_either_way(items, comparison, spacings, use_limits)
 }
 
-// The claims don't mention `or_equal`, so ties go the same way with > and with >=.
-pub fn thin_by_weight(items: [Item], or_equal: Bool, spacings: [Int]) -> Thinning {
-  claim succeeds == are_usable(spacings)
-  claim if succeeds {
-    every index in 0..result.levels.size { is_fair(items, result, index) }
-  }
+// Whatever is proved of a sortable comparison holds for > and for >=, so ties go the same way.
+pub proof fn both_operators_follow_weights(items: [Item]) {
+  claim follows_weights(items, :heavier) and follows_weights(items, :at_least_as_heavy)
+}
 
+pub fn thin_by_sortable_comparison(
+  items: [Item],
+  comparison: Comparison,
+  spacings: [Int],
+  use_limits: Bool,
+) -> Thinning {
+  proved require follows_weights(items, comparison)
+  claim succeeds == can_thin(items, spacings, use_limits)
+  claim if succeeds { is_fair(items, result, turns_for(use_limits)) }
   claim if succeeds {
     every level in result.levels { settles_equal_distances(items, level) }
   }
 
-  // The best item of all is never hidden.
-  claim if succeeds {
+  // Without limits, the best item of all is never hidden.
+  claim if succeeds and not use_limits {
     every best in 0..items.size {
       if every other in 0..items.size { other == best or wins(items, best, other) } {
         result.first_levels[best] == 0
@@ -119,73 +129,22 @@ pub fn thin_by_weight(items: [Item], or_equal: Bool, spacings: [Int]) -> Thinnin
     }
   }
 
-  built = if or_equal {
-    thin(items, item => item.at, (a, b) => a.weight >= b.weight, spacings)
-  } else {
-    thin(items, item => item.at, (a, b) => a.weight > b.weight, spacings)
+  built = thin_either_way(items, comparison, spacings, use_limits)
+  prove every level in built.levels { ranks_follow_weights(items, level) }
+  prove every index in 0..built.levels.size {
+    is_fair_at(items, built, index, turns_for(use_limits))
+  } by {
+    cause_is_fair(items, built, index, use_limits)
   }
 
-  prove every index in 0..built.levels.size { is_fair(items, built, index) } by {
-    cause_is_fair(items, built, index)
-  }
-
-  prove built.levels.size > 0 and is_fair(items, built, 0)
+  prove built.levels.size > 0 and is_fair_at(items, built, 0, turns_for(use_limits))
 
   built
 }
 
-// Items can be sorted by a comparison exactly when it follows some weights. Of two that weigh the
-// same, it may say yes both ways or neither way, and it may do so differently for each pair.
-pub fn thin_by_sortable_comparison(
-  items: [Item],
-  favored: Comparison,
-  spacings: [Int],
-) -> Thinning {
-  proved require every a in items {
-    every b in items {
-      (favored.has((a.id, b.id)) and not favored.has((b.id, a.id))) == (a.weight > b.weight)
-    }
-  }
-
-  claim succeeds == are_usable(spacings)
-  claim if succeeds {
-    every index in 0..result.levels.size { is_fair(items, result, index) }
-  }
-
-  claim if succeeds {
-    every level in result.levels { settles_equal_distances(items, level) }
-  }
-
-  built = thin(items, item => item.at, (a, b) => favored.has((a.id, b.id)), spacings)
-
-  // Both rules follow once the levels' ranks are known to be those of the weights.
-  prove every level in built.levels {
-    every a in 0..items.size {
-      every b in 0..items.size {
-        (level.point(a).rank < level.point(b).rank) == wins(items, a, b)
-      }
-    }
-  }
-
-  prove every index in 0..built.levels.size { is_fair(items, built, index) } by {
-    cause_is_fair(items, built, index)
-  }
-
-  built
-}
-
-// The comparison is any that the items can be sorted by, as in thin_by_sortable_comparison.
-pub fn let_details_wait(items: [Item], favored: Comparison, spacings: [Int]) -> Thinning {
-  proved require every a in items {
-    every b in items {
-      (favored.has((a.id, b.id)) and not favored.has((b.id, a.id))) == (a.weight > b.weight)
-    }
-  }
-
+pub fn let_details_wait(items: [Item], comparison: Comparison, spacings: [Int]) -> Thinning {
+  proved require follows_weights(items, comparison)
   claim succeeds == can_thin(items, spacings, true)
-  claim if succeeds {
-    every index in 0..result.levels.size { is_fair_with_limits(items, result, index) }
-  }
 
   // A program that has only its details near it is never hidden, however important they are.
   claim if succeeds {
@@ -196,28 +155,11 @@ pub fn let_details_wait(items: [Item], favored: Comparison, spacings: [Int]) -> 
 
   // If the limits that make items wait are all the same, importance alone orders those that do.
   claim if succeeds and has_one_limit(items, result.levels[0]) {
-    every index in 0..result.levels.size { is_fair_with_one_limit(items, result, index) }
+    is_fair(items, result, :waiting_last)
   }
 
-  claim if succeeds {
-    every level in result.levels { settles_equal_distances(items, level) }
-  }
-
-  built = thin_either_way(items, favored, spacings, use_limits: true)
-  prove every level in built.levels {
-    every a in 0..items.size {
-      every b in 0..items.size {
-        (level.point(a).rank < level.point(b).rank) == wins(items, a, b)
-      }
-    }
-  }
-
-  prove every index in 0..built.levels.size { is_fair_with_limits(items, built, index) } by {
-    cause_is_fair_with_limits(items, built, index)
-  }
-
-  prove built.levels.size > 0 and is_fair_with_limits(items, built, 0)
-
+  built = thin_by_sortable_comparison(items, comparison, spacings, use_limits: true)
+  prove built.levels.size > 0 and is_fair_at(items, built, 0, :waiting_by_limit)
   built
 }
 
@@ -225,7 +167,7 @@ pub fn let_details_wait(items: [Item], favored: Comparison, spacings: [Int]) -> 
 // every level and every view answers the same.
 pub fn thin_with_idle_limits(
   items: [Item],
-  favored: Comparison,
+  comparison: Comparison,
   spacings: [Int],
 ) -> (Thinning, Thinning) {
   proved require every item in items {
@@ -235,12 +177,7 @@ pub fn thin_with_idle_limits(
   claim succeeds == are_usable(spacings)
   claim if succeeds { identical(result.0, result.1) }
 
-  thin_with_and_without_limits(
-    items,
-    item => item.at,
-    (a, b) => favored.has((a.id, b.id)),
-    spacings,
-  )
+  thin_with_and_without_limits(items, item => item.at, (a, b) => comparison.favors(a, b), spacings)
 }
 
 // Gives both calls the same two functions, since the prover tells apart closures that look alike.
@@ -259,7 +196,7 @@ fn thin_with_and_without_limits(
 // A spacing that's given twice adds nothing the second time.
 pub fn thin_with_repeats(
   items: [Item],
-  favored: Comparison,
+  comparison: Comparison,
   spacings: [Int],
   use_limits: Bool,
 ) -> Thinning {
@@ -271,7 +208,7 @@ pub fn thin_with_repeats(
     }
   }
 
-  built = thin_by_any_comparison(items, favored, spacings, use_limits)
+  built = thin_by_any_comparison(items, comparison, spacings, use_limits)
 
   // Whatever the first of the two levels hid is still too close to its representative.
   prove every index in 1..built.levels.size {
@@ -312,7 +249,7 @@ pub fn request(timeline: Thinning, low: Int, high: Int, room: Int, highlights: I
 // Draws a screen, and then another at the same room.
 pub fn pan(
   items: [Item],
-  favored: Comparison,
+  comparison: Comparison,
   spacings: [Int],
   use_limits: Bool,
   from: Span,
@@ -343,17 +280,9 @@ pub fn pan(
     }
   }
 
-  // Unless the view says that it's cramped, its markers have the room that was asked for.
-  claim if succeeds {
-    (_, first, _) = result
-    first.is_cramped or every right in 0..first.markers.size {
-      every left in 0..right {
-        first.markers[right].position - first.markers[left].position >= room
-      }
-    }
-  }
+  claim if succeeds { has_room(result.1, room) }
 
-  timeline = thin_either_way(items, favored, spacings, use_limits)
+  timeline = thin_either_way(items, comparison, spacings, use_limits)
   first = view_of(items, timeline, from, room, highlights.0)
   second = view_of(items, timeline, to, room, highlights.1)
   prove first.level == second.level
@@ -362,11 +291,7 @@ pub fn pan(
 
 // What `pan` needs to know about each of its screens.
 fn view_of(items: [Item], timeline: Thinning, window: Span, room: Size, highlights: Size) -> View {
-  proved require every level in timeline.levels {
-    level.item_count() == items.size
-      and every item in 0..items.size { level.position(item) == items[item].at }
-  }
-
+  proved require every level in timeline.levels { has_positions(items, level) }
   claim succeeds == (window.low <= window.high)
   claim if succeeds {
     result.level < timeline.levels.size
@@ -380,13 +305,7 @@ fn view_of(items: [Item], timeline: Thinning, window: Span, room: Size, highligh
     accounts_for(items, timeline.levels[result.level], window, result.markers)
   }
 
-  claim if succeeds {
-    result.is_cramped or every right in 0..result.markers.size {
-      every left in 0..right {
-        result.markers[right].position - result.markers[left].position >= room
-      }
-    }
-  }
+  claim if succeeds { has_room(result, room) }
 
   view = timeline.view(window.low, window.high, room, highlights)
   spec level = timeline.levels[view.level]
@@ -406,22 +325,16 @@ fn view_of(items: [Item], timeline: Thinning, window: Span, room: Size, highligh
   view
 }
 
-// The comparison is any that the items can be sorted by, as in thin_by_sortable_comparison.
 pub fn highlight(
   items: [Item],
-  favored: Comparison,
+  comparison: Comparison,
   spacings: [Int],
   use_limits: Bool,
   window: Span,
   room: Size,
   highlights: Size,
 ) -> (Thinning, View) {
-  proved require every a in items {
-    every b in items {
-      (favored.has((a.id, b.id)) and not favored.has((b.id, a.id))) == (a.weight > b.weight)
-    }
-  }
-
+  proved require follows_weights(items, comparison)
   claim succeeds == (can_thin(items, spacings, use_limits) and window.low <= window.high)
   claim if succeeds {
     (timeline, view) = result
@@ -431,7 +344,7 @@ pub fn highlight(
     }
   }
 
-  timeline = thin_either_way(items, favored, spacings, use_limits)
+  timeline = thin_either_way(items, comparison, spacings, use_limits)
   view = timeline.view(window.low, window.high, room, highlights)
   spec level = timeline.levels[view.level]
 
@@ -454,10 +367,27 @@ spec fn can_thin(items: [Item], spacings: [Int], use_limits: Bool) -> Bool {
     and not (use_limits and items.any(item => item.limit is some(limit) and limit < 0))
 }
 
-spec fn follows_weights(items: [Item], favored: Comparison) -> Bool {
+// Items can be sorted by a comparison exactly when it follows some weights. Of two that weigh the
+// same, it may say yes both ways or neither way, and it may do so differently for each pair.
+spec fn follows_weights(items: [Item], comparison: Comparison) -> Bool {
   every a in items {
     every b in items {
-      (favored.has((a.id, b.id)) and not favored.has((b.id, a.id))) == (a.weight > b.weight)
+      (comparison.favors(a, b) and not comparison.favors(b, a)) == (a.weight > b.weight)
+    }
+  }
+}
+
+// The package's claims speak of a level's positions and ranks. These two tie them to the items.
+
+spec fn has_positions(items: [Item], level: Level) -> Bool {
+  level.item_count() == items.size
+    and every item in 0..items.size { level.position(item) == items[item].at }
+}
+
+spec fn ranks_follow_weights(items: [Item], level: Level) -> Bool {
+  every a in 0..items.size {
+    every b in 0..items.size {
+      (level.point(a).rank < level.point(b).rank) == wins(items, a, b)
     }
   }
 }
@@ -516,52 +446,41 @@ spec fn is_in_reading_order(items: [Item], listed: [Size]) -> Bool {
   }
 }
 
-// Whether each item that a level hides is too close to one that beats it or was already visible.
-spec fn is_fair(items: [Item], thinning: Thinning, index: Int) -> Bool {
-  opaque
-  level = thinning.levels[index]
-  every item in 0..items.size {
-    level.survivors.has(item) or any survivor in level.survivors {
-      gap(items[item], items[survivor]) < level.spacing
-        and (wins(items, survivor, item)
-          or (index > 0 and thinning.levels[index - 1].survivors.has(survivor)))
+// The orders in which a level's items may take their turns.
+type Turns = by_importance | waiting_last | waiting_by_limit
+
+spec fn turns_for(use_limits: Bool) -> Turns {
+  if use_limits { :waiting_by_limit } else { :by_importance }
+}
+
+spec fn goes_first(items: [Item], level: Level, turns: Turns, a: Int, b: Int) -> Bool {
+  a_waits = is_waiting(items[a], level)
+  b_waits = is_waiting(items[b], level)
+  match turns {
+    :by_importance => wins(items, a, b)
+    :waiting_last => if a_waits == b_waits { wins(items, a, b) } else { b_waits }
+    :waiting_by_limit => if b_waits {
+      is_broader(items[a], items[b]) or (items[a].limit == items[b].limit and wins(items, a, b))
+    } else {
+      not a_waits and wins(items, a, b)
     }
   }
 }
 
-// The same with limits. A waiting item gives way to one with no limit or a wider one, and to one
-// with the same limit that beats it. Unless it was already visible, it's never the reason that a
-// item that isn't waiting is hidden.
-spec fn is_fair_with_limits(items: [Item], thinning: Thinning, index: Int) -> Bool {
-  opaque
-  level = thinning.levels[index]
-  every item in 0..items.size {
-    level.survivors.has(item) or any survivor in level.survivors {
-      gap(items[item], items[survivor]) < level.spacing
-        and ((index > 0 and thinning.levels[index - 1].survivors.has(survivor))
-          or if is_waiting(items[item], level) {
-            is_broader(items[survivor], items[item])
-              or (items[survivor].limit == items[item].limit and wins(items, survivor, item))
-          } else {
-            wins(items, survivor, item) and not is_waiting(items[survivor], level)
-          })
-    }
-  }
+spec fn is_fair(items: [Item], thinning: Thinning, turns: Turns) -> Bool {
+  every index in 0..thinning.levels.size { is_fair_at(items, thinning, index, turns) }
 }
 
-// The same where it only matters whether an item waits, and not what its limit is.
-spec fn is_fair_with_one_limit(items: [Item], thinning: Thinning, index: Int) -> Bool {
+// Whether each item that a level hides is too close to one that was already visible or went first.
+spec fn is_fair_at(items: [Item], thinning: Thinning, index: Int, turns: Turns) -> Bool {
   opaque
   level = thinning.levels[index]
   every item in 0..items.size {
-    level.survivors.has(item) or any survivor in level.survivors {
-      gap(items[item], items[survivor]) < level.spacing
+    level.survivors.has(item) or any survivor in 0..items.size {
+      level.survivors.has(survivor)
+        and gap(items[item], items[survivor]) < level.spacing
         and ((index > 0 and thinning.levels[index - 1].survivors.has(survivor))
-          or if is_waiting(items[item], level) {
-            wins(items, survivor, item) or not is_waiting(items[survivor], level)
-          } else {
-            wins(items, survivor, item) and not is_waiting(items[survivor], level)
-          })
+          or goes_first(items, level, turns, survivor, item))
     }
   }
 }
@@ -626,6 +545,15 @@ spec fn accounts_for(items: [Item], level: Level, window: Span, markers: [ViewMa
     }
 }
 
+// Whether the markers have the room that was asked for, unless the view says that it's cramped.
+spec fn has_room(view: View, room: Int) -> Bool {
+  view.is_cramped or every right in 0..view.markers.size {
+    every left in 0..right {
+      view.markers[right].position - view.markers[left].position >= room
+    }
+  }
+}
+
 // Whether each highlight is a counted item, and beats every counted item that isn't listed first.
 spec fn highlights_the_best(items: [Item], level: Level, window: Span, marker: ViewMarker) -> Bool {
   opaque
@@ -649,47 +577,30 @@ proof fn ranks_give_the_best(
   highlights: Int,
   marker: ViewMarker,
 ) {
-  require level.item_count() == items.size and marker.item < items.size
-  require every item in 0..items.size { level.position(item) == items[item].at }
-  require every a in 0..items.size {
-    every b in 0..items.size {
-      (level.point(a).rank < level.point(b).rank) == wins(items, a, b)
-    }
-  }
-
+  require marker.item < items.size
+  require has_positions(items, level) and ranks_follow_weights(items, level)
   require has_true_highlights(level, window, highlights, marker)
   claim marker.highlights.size == min(highlights, marker.count)
   claim highlights_the_best(items, level, window, marker)
 }
 
-proof fn cause_is_fair(items: [Item], thinning: Thinning, index: Int) {
+// Restates the package's claim on why items are hidden, in the caller's terms.
+proof fn cause_is_fair(items: [Item], thinning: Thinning, index: Int, use_limits: Bool) {
   require 0 <= index < thinning.levels.size and thinning.first_levels.size == items.size
 
   spec level = thinning.levels[index]
+  spec limits = if use_limits { items.map(item => item.limit) } else { List<Int?>() }
 
-  require hides_only_for_cause(level, index, thinning.first_levels, [])
-  require every item in 0..items.size { level.position(item) == items[item].at }
-  require every a in 0..items.size {
+  require has_positions(items, level) and ranks_follow_weights(items, level)
+  require hides_only_for_cause(level, index, thinning.first_levels, limits)
+
+  claim is_fair_at(items, thinning, index, turns_for(use_limits))
+
+  prove every a in 0..items.size {
     every b in 0..items.size {
-      (level.point(a).rank < level.point(b).rank) == wins(items, a, b)
+      if goes_before(level.point(a), level.point(b), limits, level.spacing) {
+        goes_first(items, level, turns_for(use_limits), a, b)
+      }
     }
   }
-
-  claim is_fair(items, thinning, index)
-}
-
-proof fn cause_is_fair_with_limits(items: [Item], thinning: Thinning, index: Int) {
-  require 0 <= index < thinning.levels.size and thinning.first_levels.size == items.size
-
-  spec level = thinning.levels[index]
-
-  require hides_only_for_cause(level, index, thinning.first_levels, items.map(item => item.limit))
-  require every item in 0..items.size { level.position(item) == items[item].at }
-  require every a in 0..items.size {
-    every b in 0..items.size {
-      (level.point(a).rank < level.point(b).rank) == wins(items, a, b)
-    }
-  }
-
-  claim is_fair_with_limits(items, thinning, index)
 }
