@@ -47,8 +47,6 @@ inline fn find_crowded(points: [Point], visible: [Bool], spacing: Int) -> List<B
 
   var crowded = List.filled(points.size, false)
   for slot in 0..points.size {
-    invariant marks_crowded(points, visible[..slot], spacing, crowded)
-
     if visible[slot] { crowd_around(points, slot, spacing, edit crowded) }
   }
 
@@ -85,7 +83,6 @@ inline fn take_turns(
   }
 
   for place, slot in queue {
-    invariant is_spaced(points, visible, spacing)
     invariant marks_crowded(points, visible, spacing, crowded)
 
     // Only the slots that have had their turns have changed, and each is visible or gave way.

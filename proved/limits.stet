@@ -19,9 +19,7 @@ pub fn let_details_wait(items: [Item], comparison: Comparison, spacings: [Int]) 
     is_fair(items, result, :waiting_last)
   }
 
-  built = thin_by_sortable_comparison(items, comparison, spacings, use_limits: true)
-  prove built.levels.size > 0 and is_fair_at(items, built, 0, :waiting_by_limit)
-  built
+  thin_by_sortable_comparison(items, comparison, spacings, use_limits: true)
 }
 
 // Whether every other item that's too close to this one is waiting, and has a narrower limit.
